@@ -1,0 +1,147 @@
+// A technology tree, and every change that a designer can make to one.
+
+// These limits keep a board quick enough to play out again while a card is being dragged.
+pub const max_techs = 200
+
+pub type Id = Int
+pub type Name = Text where not it.is_blank(), "can't be blank"
+pub type Cost = Int where 1 <= it <= 999_999, "must be a whole number from 1 to 999,999"
+pub type Bonus = Int where 0 <= it <= 9999, "must be a whole number from 0 to 9,999"
+pub type Gate = Int where 0 <= it <= 999, "must be a whole number from 0 to 999"
+
+// An era opens once the one before it is open, and a player has made `opens_at` discoveries in all.
+pub data Era { name: Name, opens_at: Gate = 0 }
+
+// `bonus` is added to a player's income, and `needs` lists the direct prerequisites.
+pub data Tech { key id: Id, name: Name, era: Size, cost: Cost, bonus: Bonus, needs: List<Id> = [] }
+
+pub type Refusal =
+  | no_such_tech
+  | no_such_era
+  | id_taken
+  | too_many_techs
+  | later_era(tech: Text, need: Text)
+  | circular(tech: Text, need: Text)
+
+pub type Tree {
+  pub readonly eras: List<Era>,
+  pub readonly techs: Map<Id, Tech>,
+  // The order in which a column shows its cards.
+  order: List<Id>,
+}
+  claim @eras.size > 0 and @eras[0].opens_at == 0
+  claim every id, tech in @techs { tech.id == id and tech.era < @eras.size }
+  // A technology never sits in an earlier era than its prerequisites.
+  claim every _, tech in @techs {
+    every need in tech.needs { @techs.has(need) and @techs[need].era <= tech.era }
+  }
+
+pub fn Tree.new(first_era: Name) -> Tree {
+  Tree { eras: [Era { name: first_era }], techs: Map(), order: [] }
+}
+
+// All the technologies as the board shows them, era by era and from top to bottom.
+pub fn Tree.cards(self) -> List<Tech> {
+  claim is_permutation(result, @techs.values())
+
+  @techs.values().sorted_by(tech => (tech.era, @order.find(tech.id) else 0))
+}
+
+pub fn Tree.columns(self) -> List<List<Tech>> {
+  cards = @cards()
+  List.filled_by(@eras.size, era => cards.filter(tech => tech.era == era))
+}
+
+pub fn Tree.unused_id(self) -> Id {
+  claim not @techs.has(result)
+
+  var id = 1
+  while @techs.has(id) { id += 1 }
+  id
+}
+
+pub fn Tree.add_tech(edit self, id: Id, name: Name, era: Size, cost: Cost, bonus: Bonus) {
+  if era >= @eras.size { fail Refusal.no_such_era }
+  if @techs.has(id) { fail Refusal.id_taken }
+  if @techs.size >= max_techs { fail Refusal.too_many_techs }
+  @techs[id] = Tech { id, name, era, cost, bonus }
+  @order.push(id)
+}
+
+pub fn Tree.rename_tech(edit self, id: Id, name: Name) {
+  if not @techs.has(id) { fail Refusal.no_such_tech }
+  @techs[id].name = name
+}
+
+pub fn Tree.set_cost(edit self, id: Id, cost: Cost) {
+  if not @techs.has(id) { fail Refusal.no_such_tech }
+  @techs[id].cost = cost
+}
+
+pub fn Tree.set_bonus(edit self, id: Id, bonus: Bonus) {
+  if not @techs.has(id) { fail Refusal.no_such_tech }
+  @techs[id].bonus = bonus
+}
+
+fn Tech.without_need(self, need: Id) -> Tech {
+  Tech { ..self, needs: @needs.filter(other => other != need) }
+}
+
+// Whatever needed this technology no longer does.
+pub fn Tree.remove_tech(edit self, id: Id) {
+  var kept = Map<Id, Tech>()
+  for other, tech in @techs {
+    invariant every each: Id {
+      is_kept = @techs.has(each) and each != id and not _rest.has(each)
+      kept.get(each) == if is_kept { some(@techs[each].without_need(id)) } else { none }
+    }
+
+    if other != id { kept[other] = tech.without_need(id) }
+  }
+
+  @techs = kept
+  @order.retain(other => other != id)
+}
+
+// A technology, its prerequisites, their prerequisites, and so on.
+pub fn Tree.lineage(self, id: Id) -> List<Id> {
+  require @techs.has(id)
+  claim result.has(id)
+  claim every member in result {
+    @techs.has(member) and @techs[member].needs.all(need => result.has(need))
+  }
+
+  var found: List<Id> = [id], visited = 0
+  while visited < found.size {
+    invariant 0 <= visited <= found.size and found.has(id)
+    invariant every member in found { @techs.has(member) }
+    invariant every member in found[..visited] { @techs[member].needs.all(need => found.has(need)) }
+
+    found.append(@techs[found[visited]].needs.filter(need => not found.has(need)))
+    visited += 1
+  }
+
+  found
+}
+
+// Makes `need` a prerequisite of `id`.
+pub fn Tree.link(edit self, id: Id, need: Id) {
+  claim succeeds == old @can_link(id, need)
+  claim if succeeds { @techs[id].needs.has(need) } else { identical(self, old self) }
+
+  if not @techs.has(id) or not @techs.has(need) { fail Refusal.no_such_tech }
+  (name, need_name) = (@techs[id].name, @techs[need].name)
+  if @lineage(need).has(id) { fail Refusal.circular(name, need_name) }
+  if @techs[need].era > @techs[id].era { fail Refusal.later_era(name, need_name) }
+  if not @techs[id].needs.has(need) { @techs[id].needs.push(need) }
+}
+
+pub fn Tree.can_link(self, id: Id, need: Id) -> Bool {
+  if not @techs.has(id) or not @techs.has(need) { return false }
+  @techs[need].era <= @techs[id].era and not @lineage(need).has(id)
+}
+
+pub fn Tree.unlink(edit self, id: Id, need: Id) {
+  if not @techs.has(id) { fail Refusal.no_such_tech }
+  @techs[id] = @techs[id].without_need(need)
+}
