@@ -1,5 +1,5 @@
-// Small trees for the tests of the rules.
-import ./tree { Tree }
+// Trees for the tests of the rules.
+import ./tree { Era, Tree }
 
 // Bronze needs Kilns, which needs Fire. Nothing is linked to Song.
 pub fn chain() -> Tree {
@@ -11,4 +11,38 @@ pub fn chain() -> Tree {
   chain.link(2, 1)
   chain.link(3, 2)
   chain
+}
+
+// The same over three eras: Fire and Song, then Kilns, then Bronze.
+pub fn three_eras() -> Tree {
+  var spread = chain()
+  spread.add_era(Era { name: "Clay", opens_at: 1 })
+  spread.add_era(Era { name: "Metal", opens_at: 3 })
+  spread.move(2, 1)
+  spread.move(3, 2)
+  spread
+}
+
+// A sketch uses only small numbers, so that a generated one is full of links, ties and gates.
+pub type Few = Int where 0 <= it <= 3
+pub type Several = Int where 0 <= it <= 9
+
+pub data Sketch {
+  gates: [Several; 3],
+  techs: List<(Few, Several, Few)>,
+  links: List<(Several, Several)>,
+}
+
+pub fn Sketch.tree(self) -> Tree {
+  var made = Tree("First")
+  for opens_at in @gates { made.add_era(Era { name: "Later", opens_at }) }
+  for id, (era, cost, bonus) in @techs[..min(@techs.size, 10)] {
+    made.add_tech(id, "Tech {id}", era, 1 + cost * 3, bonus)
+  }
+
+  for (id, need) in @links {
+    if made.can_link(id, need) { made.link(id, need) }
+  }
+
+  made
 }

@@ -1,6 +1,7 @@
 // A technology tree, and every change that a designer can make to one.
 
 // These limits keep a board quick enough to play out again while a card is being dragged.
+pub const max_eras = 12
 pub const max_techs = 200
 
 pub type Id = Int
@@ -20,6 +21,8 @@ pub type Refusal =
   | no_such_era
   | id_taken
   | too_many_techs
+  | too_many_eras
+  | only_era
   | later_era(tech: Text, need: Text)
   | circular(tech: Text, need: Text)
 
@@ -144,4 +147,85 @@ pub fn Tree.can_link(self, id: Id, need: Id) -> Bool {
 pub fn Tree.unlink(edit self, id: Id, need: Id) {
   if not @techs.has(id) { fail Refusal.no_such_tech }
   @techs[id] = @techs[id].without_need(need)
+}
+
+// A technology and a prerequisite of it that's in a later era, if there's such a pair.
+fn misplaced(techs: Map<Id, Tech>) -> (Id, Id)? {
+  require techs.all((_, tech) => tech.needs.all(need => techs.has(need)))
+  claim match result {
+    some((id, need)) => techs.has(id) and techs.has(need)
+    none => every _, tech in techs { tech.needs.all(need => techs[need].era <= tech.era) }
+  }
+
+  for id, tech in techs {
+    if tech.needs.first_where(need => techs[need].era > tech.era) is some(need) {
+      return (id, need)
+    }
+  }
+
+  none
+}
+
+// Moves a technology to an era. Going back, it brings the prerequisites that would be left ahead of
+// it, and going forward, it brings what depends on it and would be left behind.
+pub fn Tree.move(edit self, id: Id, era: Size) {
+  claim succeeds == (old @techs.has(id) and era < @eras.size)
+  claim if succeeds { @techs[id].era == era } else { identical(self, old self) }
+  claim @eras == old @eras and every other: Id { @techs.has(other) == (old @techs).has(other) }
+  claim every other, was in old @techs {
+    @techs[other] == was or @techs[other] == Tech { ..was, era }
+  }
+
+  if not @techs.has(id) { fail Refusal.no_such_tech }
+  if era >= @eras.size { fail Refusal.no_such_era }
+  @techs[id].era = era
+
+  // One end of a broken link has always just arrived in `era`, so this fetches the other.
+  while misplaced(@techs) is some((dependent, need)) {
+    invariant @eras == old @eras and @techs.has(id) and @techs[id].era == era
+    invariant every other: Id { @techs.has(other) == (old @techs).has(other) }
+    invariant every other, was in old @techs {
+      @techs[other] == was or @techs[other] == Tech { ..was, era }
+    }
+
+    @techs[dependent].era = era
+    @techs[need].era = era
+  }
+}
+
+// Puts a card just above another in its column, or at the bottom.
+pub fn Tree.reorder(edit self, id: Id, above: Id?) {
+  if not @techs.has(id) { fail Refusal.no_such_tech }
+  @order.retain(other => other != id)
+  @order.insert(@order.find_where(other => other == above) else @order.size, id)
+}
+
+pub fn Tree.add_era(edit self, era: Era) {
+  if @eras.size >= max_eras { fail Refusal.too_many_eras }
+  @eras.push(era)
+}
+
+pub fn Tree.rename_era(edit self, era: Size, name: Name) {
+  if era >= @eras.size { fail Refusal.no_such_era }
+  @eras[era].name = name
+}
+
+// The first era is open from the start, so it has no gate to set.
+pub fn Tree.set_gate(edit self, era: Size, opens_at: Gate) {
+  if era == 0 or era >= @eras.size { fail Refusal.no_such_era }
+  @eras[era].opens_at = opens_at
+}
+
+// The era's cards join the one before it, or the one after if it's the first.
+pub fn Tree.remove_era(edit self, era: Size) {
+  claim every id: Id { @techs.has(id) == (old @techs).has(id) }
+
+  if era >= @eras.size { fail Refusal.no_such_era }
+  if @eras.size == 1 { fail Refusal.only_era }
+  @order = @cards().map(tech => tech.id)
+  @eras.remove(era)
+  @eras[0].opens_at = 0
+  for _, edit tech in @techs {
+    if tech.era >= max(era, 1) { tech.era -= 1 }
+  }
 }

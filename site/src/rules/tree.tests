@@ -1,4 +1,4 @@
-import ./helpers { chain }
+import ./helpers { Few, Several, Sketch, chain, three_eras }
 
 test "a lineage follows prerequisites all the way back" {
   expect chain().lineage(3) == [3, 2, 1]
@@ -33,4 +33,69 @@ test "a technology needs an era, an id of its own, and room" {
   expect tree.add_tech(1, "Twin", 0, 1, 0) fails :id_taken
   while tree.techs.size < max_techs { tree.add_tech(tree.unused_id(), "More", 0, 1, 0) }
   expect tree.add_tech(tree.unused_id(), "Too many", 0, 1, 0) fails :too_many_techs
+}
+
+fn names(tree: Tree) -> List<Text> {
+  tree.columns().map(column => column.map(tech => tech.name).join(" "))
+}
+
+test "a prerequisite can't be in a later era" {
+  var tree = three_eras()
+  expect tree.link(4, 2) fails :later_era("Song", "Kilns")
+}
+
+test "moving back brings the prerequisites, and moving on brings the dependents" {
+  var tree = three_eras()
+  expect names(tree) == ["Fire Song", "Kilns", "Bronze"]
+  tree.move(3, 0)
+  expect names(tree) == ["Fire Kilns Bronze Song", "", ""]
+  tree.move(2, 2)
+  expect names(tree) == ["Fire Song", "", "Kilns Bronze"]
+}
+
+fn depends_on(tree: Tree, id: Id, other: Id) -> Bool {
+  id == other or tree.techs[id].needs.any(need => depends_on(tree, need, other))
+}
+
+test "a move brings along only the cards that have to come" (
+  sketch: Sketch,
+  id: Several,
+  era: Few,
+) {
+  before = sketch.tree()
+  if not before.techs.has(id) { return }
+  var after = copy before
+  after.move(id, era)
+  for other, tech in before.techs {
+    is_pulled = depends_on(before, id, other) and tech.era > era
+    is_pushed = depends_on(before, other, id) and tech.era < era
+    expect after.techs[other].era == if is_pulled or is_pushed { era } else { tech.era }
+    expect before.lineage(id).has(other) == depends_on(before, id, other)
+  }
+}
+
+test "a card goes above another, or to the bottom" {
+  var tree = chain()
+  tree.reorder(4, 2)
+  expect names(tree) == ["Fire Song Kilns Bronze"]
+  tree.reorder(1, none)
+  expect names(tree) == ["Song Kilns Bronze Fire"]
+}
+
+test "a removed era's cards join its neighbor, and the first era has no gate" {
+  var tree = three_eras()
+  tree.remove_era(1)
+  expect names(tree) == ["Fire Song Kilns", "Bronze"]
+  expect tree.eras.map(era => era.opens_at) == [0, 3]
+  tree.remove_era(0)
+  expect names(tree) == ["Fire Song Kilns Bronze"]
+  expect tree.eras == [Era { name: "Metal", opens_at: 0 }]
+  expect tree.remove_era(0) fails :only_era
+  expect tree.set_gate(0, 2) fails :no_such_era
+}
+
+test "there's a limit to the eras" {
+  var tree = chain()
+  while tree.eras.size < max_eras { tree.add_era(Era { name: "More" }) }
+  expect tree.add_era(Era { name: "Too many" }) fails :too_many_eras
 }
