@@ -1,0 +1,127 @@
+// One player's campaign. A player only names what it wants, and the game decides what happens, so
+// no strategy can cheat.
+import ./gates
+import ./tree { Id, Tech, Tree }
+
+pub type Income = Int where 1 <= it <= 9999, "must be a whole number from 1 to 9,999"
+
+// Turns are numbered from 1.
+pub data Discovery { tech: Tech, turn: Int }
+
+// A line of the ledger. `aim` is what the player wanted, and `points` is what it had left.
+pub data Turn { income: Int, aim: Id?, spent: Int, points: Int }
+
+pub type Game {
+  pub readonly tree: Tree,
+  pub readonly base_income: Income,
+  pub readonly turns: List<Turn>,
+  pub readonly found: List<Discovery>,
+}
+  // A player never spends points that it lacks, and every point is accounted for.
+  claim every i, turn in @turns {
+    saved = if i == 0 { 0 } else { @turns[i - 1].points }
+    turn.spent <= saved + turn.income and turn.points == saved + turn.income - turn.spent
+  }
+  // Each discovery is a card of the tree, and is paid for in full on a turn of its own.
+  claim every made in @found {
+    @tree.techs.get(made.tech.id) == made.tech
+      and 1 <= made.turn <= @turns.size
+      and @turns[made.turn - 1].spent == made.tech.cost
+  }
+  claim every i, made in @found {
+    every j in 0..i {
+      @found[j].turn < made.turn and @found[j].tech.id != made.tech.id
+    }
+  }
+  // A bonus is paid on every turn after its discovery, and on no other.
+  claim every i, turn in @turns {
+    turn.income
+      == @base_income + @found.sum(made => if made.turn < i + 1 { made.tech.bonus } else { 0 })
+  }
+  // Nothing is discovered before its prerequisites, or before its era has opened.
+  claim every i, made in @found {
+    every need in made.tech.needs {
+      any j in 0..i { @found[j].tech.id == need }
+    }
+  }
+  claim every i, made in @found {
+    every era in 0..=made.tech.era { @tree.eras[era].opens_at <= i }
+  }
+
+pub fn Game.new(tree: Tree, base_income: Income) -> Game {
+  Game { tree, base_income, turns: [], found: [] }
+}
+
+pub fn Game.has(self, id: Id) -> Bool { @found.any(made => made.tech.id == id) }
+
+pub fn Game.turn_of(self, id: Id) -> Int? { @found.first_where(made => made.tech.id == id)?.turn }
+
+pub fn Game.is_open(self, era: Size) -> Bool {
+  require era < @tree.eras.size
+
+  @found.size >= gates.needed(@tree, era)
+}
+
+// The turn on which an era's gate was passed, which is 0 for one that's open from the start.
+pub fn Game.opened_on(self, era: Size) -> Int? {
+  require era < @tree.eras.size
+
+  needed = gates.needed(@tree, era)
+  if needed == 0 { 0 } else { @found.get(needed - 1)?.turn }
+}
+
+pub fn Game.can_research(self, id: Id) -> Bool {
+  tech = @tree.techs.get(id) else return false
+  not @has(id) and @is_open(tech.era) and tech.needs.all(need => @has(need))
+}
+
+// Collects the income, and then buys `aim` if it can be researched and paid for.
+pub fn Game.take_turn(edit self, aim: Id?) {
+  claim @turns.size == old @turns.size + 1 and @turns[..@turns.size - 1] == old @turns
+
+  // A purchase that's allowed is never refused, and nothing else is bought.
+  spec saved = (old @turns).last()?.points else 0
+  claim if aim is some(id)
+      and old @can_research(id)
+      and @tree.techs[id].cost <= saved + @turns[@turns.size - 1].income {
+    @found == old @found + [Discovery { tech: @tree.techs[id], turn: @turns.size }]
+  } else {
+    @found == old @found and @turns[@turns.size - 1].spent == 0
+  }
+
+  income = @base_income + @found.sum(made => made.tech.bonus)
+  points = (@turns.last()?.points else 0) + income
+  if aim is some(id) and @can_research(id) and @tree.techs[id].cost <= points {
+    tech = @tree.techs[id]
+    @turns.push(Turn { income, aim, spent: tech.cost, points: points - tech.cost })
+    @found.push(Discovery { tech, turn: @turns.size })
+  } else {
+    @turns.push(Turn { income, aim, spent: 0, points })
+  }
+}
+
+// An era that's reported as missing discoveries never opens, in any game at all.
+pub proof fn locked_eras_stay_shut(game: Game, era: Size) {
+  require era < game.tree.eras.size
+  claim if gates.missing(game.tree, era) > 0 { not game.is_open(era) }
+
+  prove every gate in 0..=era {
+    opens_at = game.tree.eras[gate].opens_at
+    game.found.size < opens_at or opens_at <= gates.cards_before(game.tree, gate)
+  } by {
+    if game.found.size >= game.tree.eras[gate].opens_at { passed_with_earlier_cards(game, gate) }
+  }
+}
+
+// The discoveries that passed a gate were all different cards from before it.
+proof fn passed_with_earlier_cards(game: Game, gate: Size) {
+  require gate < game.tree.eras.size and game.found.size >= game.tree.eras[gate].opens_at
+  claim game.tree.eras[gate].opens_at <= gates.cards_before(game.tree, gate)
+
+  earlier = game.tree.techs.values().filter(tech => tech.era < gate)
+  pigeonhole(
+    game.found[..game.tree.eras[gate].opens_at],
+    made => made.tech.id,
+    earlier.map(tech => tech.id),
+  )
+}
