@@ -1,4 +1,5 @@
 // Trees for the tests of the rules.
+import ./design { Design }
 import ./tree { Era, Tree }
 
 // Bronze needs Kilns, which needs Fire. Nothing is linked to Song.
@@ -45,4 +46,8 @@ pub fn Sketch.tree(self) -> Tree {
   }
 
   made
+}
+
+pub fn campaign(tree: Tree, income: Int, turns: Int) -> Design {
+  Design { title: "Test", income, turns, long_wait: 5, tree }
 }

@@ -1,0 +1,23 @@
+// All that a designer sets: the tree, and the campaign that it's tried in.
+import ./game { Income }
+import ./tree { Id, Name, Tech, Tree }
+
+pub type Turns = Int where 1 <= it <= 500, "must be a whole number from 1 to 500"
+
+pub data Design {
+  title: Name,
+  // What every player collects on each turn, before any bonus.
+  income: Income,
+  turns: Turns,
+  // A wait of this many turns or more is marked.
+  long_wait: Turns,
+  // The card that the designer has chosen for the Beeliner to head for.
+  goal: Id? = none,
+  tree: Tree,
+}
+
+// Until a goal is chosen, it's the costliest card of the latest era that has any.
+pub fn Design.goal_card(self) -> Tech? {
+  if @goal is some(id) and @tree.techs.get(id) is some(chosen) { return chosen }
+  @tree.cards().min_by(tech => (-tech.era, -tech.cost))
+}
