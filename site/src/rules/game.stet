@@ -52,6 +52,8 @@ pub fn Game.new(tree: Tree, base_income: Income) -> Game {
   Game { tree, base_income, turns: [], found: [] }
 }
 
+pub fn Game.points(self) -> Int { @turns.last()?.points else 0 }
+
 pub fn Game.has(self, id: Id) -> Bool { @found.any(made => made.tech.id == id) }
 
 pub fn Game.turn_of(self, id: Id) -> Int? { @found.first_where(made => made.tech.id == id)?.turn }
@@ -90,7 +92,7 @@ pub fn Game.take_turn(edit self, aim: Id?) {
   }
 
   income = @base_income + @found.sum(made => made.tech.bonus)
-  points = (@turns.last()?.points else 0) + income
+  points = @points() + income
   if aim is some(id) and @can_research(id) and @tree.techs[id].cost <= points {
     tech = @tree.techs[id]
     @turns.push(Turn { income, aim, spent: tech.cost, points: points - tech.cost })

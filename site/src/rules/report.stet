@@ -1,0 +1,124 @@
+// What a design's games show: long waits, skipped and unopened eras, and cards that nobody chose.
+import ./design { Design }
+import ./game { Game }
+import ./gates
+import ./players { Player, Run }
+import ./tree { Id, Tech }
+
+// A stretch without a discovery. It starts after turn `from`, and ends on turn `to` with the
+// discovery of `aim`, or with the campaign. `aim` is none if there was nothing left to research.
+pub data Wait { player: Player, from: Int, to: Int, aim: Tech?, is_rewarded: Bool }
+
+pub fn Wait.turns(self) -> Int { @to - @from }
+
+// Why nobody discovered a card.
+pub type Reason =
+  | era_shut
+  | never_offered
+  | passed_over(since: Int)
+  | still_saving(player: Player, lacking: Int)
+
+pub data Unchosen { tech: Tech, reason: Reason }
+
+pub data EraReport {
+  // The discoveries that are missing for anyone ever to open it.
+  missing: Int,
+  // Who ran out of turns before it opened, and how many discoveries short each was.
+  fell_short: List<(Player, Int)>,
+  skipped_by: List<Player>,
+}
+
+pub data Report {
+  design: Design,
+  runs: List<Run>,
+  eras: List<EraReport>,
+  long_waits: List<Wait>,
+  unchosen: List<Unchosen>,
+}
+
+pub fn Report.of(design: Design) -> Report {
+  runs = players.play_all(design)
+  Report {
+    design,
+    eras: List.filled_by(design.tree.eras.size, era => report_era(design, runs, era)),
+    long_waits: runs.flat_map(waits).filter(wait => wait.turns() >= design.long_wait),
+    unchosen: unchosen(design.tree.cards(), runs),
+    runs,
+  }
+}
+
+// The long wait that a player's discovery of this card ended, if there was one.
+pub fn Report.wait_for(self, player: Player, id: Id) -> Wait? {
+  @long_waits.first_where(wait => wait.player == player and wait.is_rewarded and wait.aim?.id == id)
+}
+
+pub fn Report.why_unchosen(self, id: Id) -> Reason? {
+  @unchosen.first_where(card => card.tech.id == id)?.reason
+}
+
+fn report_era(design: Design, runs: [Run], era: Size) -> EraReport {
+  require era < design.tree.eras.size
+  claim result.missing == gates.missing(design.tree, era)
+
+  missing = gates.missing(design.tree, era)
+  needed = gates.needed(design.tree, era)
+  late = runs.filter(run => missing == 0 and run.game.found.size < needed)
+  EraReport {
+    missing,
+    fell_short: late.map(run => (run.player, needed - run.game.found.size)),
+    skipped_by: runs.filter(run => has_skipped(run.game, era)).map(run => run.player),
+  }
+}
+
+// A player skips an era by opening the next one before it has discovered anything in this one.
+fn has_skipped(game: Game, era: Size) -> Bool {
+  if era + 1 >= game.tree.eras.size { return false }
+  left_on = game.opened_on(era + 1) else return false
+  not game.found.any(made => made.tech.era == era and made.turn <= left_on)
+}
+
+fn waits(run: Run) -> List<Wait> {
+  Run { player, game } = run
+  var all = List<Wait>(), from = 0
+  for made in game.found {
+    all.push(Wait { player, from, to: made.turn, aim: made.tech, is_rewarded: true })
+    from = made.turn
+  }
+
+  if from < game.turns.size {
+    all.push(Wait { player, from, to: game.turns.size, aim: last_aim(game), is_rewarded: false })
+  }
+
+  all
+}
+
+fn last_aim(game: Game) -> Tech? { game.tree.techs.get(try game.turns.last()?.aim) }
+
+fn unchosen(cards: [Tech], runs: [Run]) -> List<Unchosen> {
+  claim every tech in cards {
+    result.any(card => card.tech == tech) == not runs.any(run => run.game.has(tech.id))
+  }
+
+  ignored = cards.filter(tech => runs.all(run => not run.game.has(tech.id)))
+  ignored.map(tech => Unchosen { tech, reason: explain(tech, runs) })
+}
+
+fn explain(tech: Tech, runs: [Run]) -> Reason {
+  savers = runs.filter(run => last_aim(run.game)?.id == tech.id)
+  if savers.max_by(run => run.game.points()) is some(closest) {
+    return :still_saving(closest.player, tech.cost - closest.game.points())
+  }
+
+  if runs.filter_map(run => offered_on(run.game, tech)).min() is some(turn) {
+    return :passed_over(turn)
+  }
+
+  if runs.any(run => run.game.is_open(tech.era)) { :never_offered } else { :era_shut }
+}
+
+// The first turn on which a player had a card's era and all its prerequisites.
+fn offered_on(game: Game, tech: Tech) -> Int? {
+  var ready = try game.opened_on(tech.era)
+  for need in tech.needs { ready = max(ready, try game.turn_of(need)) }
+  if ready < game.turns.size { ready + 1 } else { none }
+}
