@@ -26,6 +26,19 @@ pub type Refusal =
   | later_era(tech: Text, need: Text)
   | circular(tech: Text, need: Text)
 
+pub fn Refusal.message(self) -> Text {
+  match self {
+    :no_such_tech => "A technology is named that isn't on the board."
+    :no_such_era => "An era is named that isn't on the board."
+    :id_taken => "Two technologies have the same id."
+    :too_many_techs => "A board holds at most {max_techs} technologies."
+    :too_many_eras => "A board holds at most {max_eras} eras."
+    :only_era => "A board needs at least one era."
+    :later_era(tech, need) => "{tech} can't need {need}, which is in a later era."
+    :circular(tech, need) => "{tech} can't need {need}, since it would end up needing itself."
+  }
+}
+
 pub type Tree {
   pub readonly eras: List<Era>,
   pub readonly techs: Map<Id, Tech>,

@@ -1,0 +1,46 @@
+import ./helpers { Sketch, campaign, three_eras }
+
+test "a design reads back as it was written" (sketch: Sketch) {
+  var design = campaign(sketch.tree(), 7, 30)
+  if design.tree.techs.has(0) {
+    design.goal = 0
+    design.tree.reorder(0, none)
+  }
+
+  read_back = parse(write(design))
+  expect read_back.tree.columns() == design.tree.columns()
+  expect read_back.tree.eras == design.tree.eras
+  expect Design { ..read_back, tree: design.tree } == design
+}
+
+fn complaint(tamper: fn(edit DesignFile)) -> Text {
+  var file = DesignFile.of(campaign(three_eras(), 5, 20))
+  tamper(edit file)
+  _ = parse(json.encode(file)) catch problem { return problem.why }
+  "It was read."
+}
+
+// The file lists Fire, Song, Kilns and Bronze.
+test "a file that breaks a rule is refused, with the reason" {
+  expect complaint(file => file.technologies[0].era = 2)
+    == "Kilns can't need Fire, which is in a later era."
+  expect complaint(file => file.technologies[0].needs = [1])
+    == "Fire can't need Fire, since it would end up needing itself."
+  expect complaint(file => file.technologies[1].needs = [77])
+    == "A technology is named that isn't on the board."
+  expect complaint(file => file.technologies[1].id = 1) == "Two technologies have the same id."
+  expect complaint(file => file.technologies[3].era = 3)
+    == "An era is named that isn't on the board."
+  expect complaint(file => file.eras = []) == "It has no eras."
+  expect complaint(file => file.eras[0].opens_at = 1)
+    == "Its first era has to be open from the start."
+  expect complaint(file => file.goal = 77) == "It was read."
+}
+
+test "a number that's out of range is refused, with its place" {
+  text =
+    json.encode(DesignFile.of(campaign(three_eras(), 5, 20))).replace(`"cost":15`, `"cost":-15`)
+  expect parse(text) fails Unreadable {
+    why: `"technologies[1].cost": must be a whole number from 1 to 999,999`,
+  }
+}
