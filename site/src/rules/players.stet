@@ -5,7 +5,7 @@ import ./tree { Id, Tech }
 
 pub table Player | label: Str | habit: Str {
   thrifty        | "Thrifty"  | "Always buys the cheapest card on offer."
-  rusher         | "Rusher"   | "Rushes to the newest open era, by the cheapest way there."
+  rusher         | "Rusher"   | "Goes for the cards of the newest open era, by the cheapest way."
   investor       | "Investor" | "Seeks the most income for its points, among the eras it has opened."
   beeliner       | "Beeliner" | "Heads for the starred card, and buys cheaply when it can't."
 }
