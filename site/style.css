@@ -30,3 +30,8 @@
   grid-template: "toolbar" auto "board" minmax(0, 1fr) / minmax(0, 1fr);
   height: 100dvh;
 }
+
+/* A card draws its own box, so the sortable row only holds it, with the handle in its corner. */
+.cards .sortable-row { position: relative; display: block; padding: 0; border: 0; border-radius: 0.5rem }
+.cards .sortable-handle { position: absolute; z-index: 1; inset: 0.125rem 0.125rem auto auto; opacity: 0.55 }
+.cards .sortable-row:hover .sortable-handle, .cards .sortable-handle:focus-visible { opacity: 1 }

@@ -19,4 +19,4 @@
   background: linear-gradient(var(--era-color) 0.25rem, color-mix(in oklab, var(--era-color) 22%, var(--background)) 0);
 }
 
-.cards { display: flex; flex-direction: column; gap: var(--card-gap); margin: 0; padding: 0; list-style: none }
+.cards { flex: 1; gap: var(--card-gap); align-content: start; min-height: var(--card-height) }

@@ -1,19 +1,26 @@
-// The board: a column of cards for each era.
+// The board: a column of cards for each era, to drag among.
+import extra/sortable
 import ./card { Card }
 import ./era_header { EraHeader }
 import ./workspace
 
 pub view Board() {
   live columns = workspace.design.tree.columns()
+  live cards = sortable.board(
+    @columns,
+    tech => tech.id,
+    tech => tech.name,
+    on.move: workspace.make(:move(value.id, value.to.list, value.before)),
+  )
 
   <section class="scroller" aria-label="Board">
     <div class="board">
       for index, era in workspace.design.tree.eras key index {
         <section class="era" style.--era={index} aria-label={era.name}>
           <EraHeader index={index} era={era} outcome={workspace.report.eras[index]}/>
-          <ul class="cards">
-            for tech in @columns[index] { <li><Card tech={tech}/></li> }
-          </ul>
+          <sortable.Column board={@cards} index={index} label="{era.name} cards" class="cards">
+            view row(tech) { <Card tech={tech}/> }
+          </sortable.Column>
         </section>
       }
     </div>

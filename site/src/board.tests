@@ -1,5 +1,5 @@
 import test_tabs { css, open_tab }
-import ./helpers { column, turns_on }
+import ./helpers { column, hold_over, move_by_keys, open_board, turns_on }
 
 with test_tabs
 
@@ -11,4 +11,54 @@ test "the first visit shows the sample, already played out" {
   expect turns_on(tab, "Pottery") == "3 3 3 14"
   expect tab.texts(css("[data-name=Alchemy] .verdict")) == ["Nobody chose this"]
   expect tab.texts(css(".era[aria-label=Medieval] .trouble")) == ["Skipped by Thrifty"]
+}
+
+test "a card that's dragged back brings its prerequisite, and one Undo returns both" {
+  tab = open_board()
+  hold_over(tab, "Banking", "Philosophy")
+  tab.pointer_up()
+  moved: List<Text> = [
+    "Mathematics", "Banking", "Philosophy", "Currency", "Iron Working", "War Elephants", "Guilds",
+  ]
+  expect column(tab, "Classical") == moved
+  tab.click("Undo")
+  expect column(tab, "Medieval") == ["Universities", "Guilds", "Steel", "Compass", "Machinery"]
+  expect column(tab, "Renaissance").has("Banking") and tab.is_disabled("Undo")
+  tab.click("Redo")
+  expect column(tab, "Classical") == moved
+}
+
+test "Escape puts a dragged card back" {
+  tab = open_board()
+  hold_over(tab, "Banking", "Philosophy")
+  tab.press("escape")
+  tab.pointer_up()
+  expect column(tab, "Renaissance").has("Banking") and tab.is_disabled("Undo")
+}
+
+test "a card that's moved on by the keys pushes what needs it, and the move is saved" {
+  tab = open_board()
+  move_by_keys(tab, "Banking", ["left"])
+  move_by_keys(tab, "Guilds", ["right"])
+  tab.reload()
+  expect column(tab, "Medieval") == ["Universities", "Steel", "Compass", "Machinery"]
+  expect column(tab, "Renaissance").has("Banking") and column(tab, "Renaissance").has("Guilds")
+}
+
+test "another tab's change shows here, and can't be erased by Undo" {
+  tab = open_board()
+  move_by_keys(tab, "Alchemy", ["right"])
+  other = open_board()
+  move_by_keys(other, "Railways", ["up"])
+  expect column(tab, "Industrial") == column(other, "Industrial")
+  expect tab.is_disabled("Undo") and not other.is_disabled("Undo")
+}
+
+test "a saved board that breaks the rules isn't loaded" {
+  tab = open_tab("/")
+  move_by_keys(tab, "Alchemy", ["right"])
+  saved = tab.stored(:local, "design") else panic("the move was saved")
+  tab.store(:local, "design", saved.replace(`"Pottery","era":0`, `"Pottery","era":3`))
+  tab.reload()
+  expect column(tab, "Ancient").has("Pottery") and column(tab, "Renaissance").has("Alchemy")
 }

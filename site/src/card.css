@@ -15,7 +15,7 @@
 
 .tech.unchosen { border-style: dashed; background: var(--muted); box-shadow: none }
 
-.title { display: flex; align-items: center; gap: 0.25rem }
+.title { display: flex; align-items: center; gap: 0.25rem; padding-inline-end: 1.25rem }
 .name { overflow: hidden; font-weight: 600; text-overflow: ellipsis; white-space: nowrap }
 .goal { display: flex; color: var(--beeliner) }
 .goal :global(svg) { width: 0.8rem; height: 0.8rem; fill: currentColor }

@@ -1,5 +1,5 @@
 // Ways to read the page back.
-import test_tabs { BrowserTab, css }
+import test_tabs { BrowserTab, css, open_tab, wait }
 
 // The names on the cards of an era, from the top down.
 pub fn column(tab: BrowserTab, era: Str) -> List<Text> {
@@ -9,4 +9,28 @@ pub fn column(tab: BrowserTab, era: Str) -> List<Text> {
 // The turns on a card, for Thrifty, Rusher, Investor and Beeliner.
 pub fn turns_on(tab: BrowserTab, card: Str) -> Text {
   tab.texts(css(".tech[data-name='{card}'] .arrival b")).join(" ")
+}
+
+pub fn card(name: Str) -> Text { css(".tech[data-name='{name}']") }
+
+// Lifts a card and holds it over the top of another, without letting go.
+pub fn hold_over(tab: BrowserTab, name: Str, other: Str) {
+  tab.point_at(card(name), 60.0, 30.0)
+  tab.pointer_down()
+  tab.point_at(card(other), 60.0, 20.0)
+  wait(500ms)
+}
+
+// Moves a card by the keys, as in `["left", "up"]`.
+pub fn move_by_keys(tab: BrowserTab, name: Str, keys: [Str]) {
+  tab.press_in("Move {name}", "space")
+  for key in keys { tab.press(key) }
+  tab.press("space")
+}
+
+// The sample, in a window that shows all of it.
+pub fn open_board() -> BrowserTab {
+  tab = open_tab("/")
+  tab.resize(1440, 900)
+  tab
 }

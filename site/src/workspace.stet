@@ -1,7 +1,59 @@
-// The design that's being worked on, and what its games show.
+// The design that's being worked on, which is saved in the browser, and what its games show.
+import storage
+import extra/undo
+import widgets/toasts
+import ./rules/design { Design }
+import ./rules/design_file { DesignFile }
+import ./rules/edits { Edit }
 import ./rules/report { Report }
 import ./samples/samples { Sample }
 
-pub var design = Sample.five_ages.design()
+// Undo would erase what another tab has done, so a change from there ends the history.
+live store = storage.slot(
+  "design",
+  DesignFile.of(Sample.five_ages.design()),
+  from_text: read_saved,
+  on.outside_change: @history.clear(),
+)
 
+var history = undo.History<DesignFile>.new(max_steps: 200)
+
+pub live design = checked(@store.value)
 pub live report = Report.of(@design)
+pub live can_undo = @history.can_undo()
+pub live can_redo = @history.can_redo()
+
+fn read_saved(text: Str) -> DesignFile? {
+  DesignFile.of(design_file.parse(text) catch _ { return none })
+}
+
+fn checked(file: DesignFile) -> Design {
+  file.design() catch _ {
+    panic("only a design that keeps the rules is saved or loaded")
+  }
+}
+
+// Makes an edit as one step of the history. If it's refused, the designer is told why.
+pub fn make(change: Edit) -> ignorable Bool {
+  (before, after) = @store.change(file => {
+    was = copy file
+    file = DesignFile.of(edits.apply(checked(file), change))
+    (was, copy file)
+  }) catch refusal {
+    toasts.show(refusal.message(), kind: :warning)
+    return false
+  }
+
+  if after != before { @history.record(before) }
+  true
+}
+
+pub fn step_back() {
+  var file = copy @store.value
+  if @history.undo(edit file) { @store.set(file) }
+}
+
+pub fn step_forward() {
+  var file = copy @store.value
+  if @history.redo(edit file) { @store.set(file) }
+}

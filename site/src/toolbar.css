@@ -1,0 +1,12 @@
+header {
+  grid-area: toolbar;
+  display: flex;
+  align-items: center;
+  gap: 0.75rem;
+  padding: 0.5rem 1rem;
+}
+
+h1 { display: flex; align-items: center; gap: 0.5rem; margin: 0; font-size: 1.25rem; white-space: nowrap }
+h1 :global(svg) { color: var(--primary-text) }
+
+.tools { display: flex; align-items: center; gap: 0.25rem; margin-inline-start: auto }
