@@ -1,21 +1,23 @@
 .scroller { grid-area: board; overflow: auto }
 
+/* rules/wiring.stet counts on a card taking nine tenths of its row, and on the eras' 8% padding. */
 .board {
   --card-height: 4.5rem;
   --card-gap: 0.5rem;
   --header-height: 5.25rem;
   position: relative;
   display: grid;
-  grid-auto-columns: minmax(13.5rem, 1fr);
+  grid-auto-columns: minmax(13.75rem, 1fr);
   grid-auto-flow: column;
   min-width: min-content;
+  max-width: calc(var(--columns) * 20rem);
   min-height: 100%;
 }
 
 .era {
   display: flex;
   flex-direction: column;
-  padding: 0 1rem 0.75rem;
+  padding: 0 8% 0.75rem;
   background: linear-gradient(var(--era-color) 0.25rem, color-mix(in oklab, var(--era-color) 22%, var(--background)) 0);
 }
 

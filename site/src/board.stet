@@ -2,6 +2,8 @@
 import extra/sortable
 import ./card { Card }
 import ./era_header { EraHeader }
+import ./rules/tree { Id, Tech }
+import ./wires { Wires }
 import ./workspace
 
 pub view Board() {
@@ -14,7 +16,8 @@ pub view Board() {
   )
 
   <section class="scroller" aria-label="Board">
-    <div class="board">
+    <div class="board" style.--columns={@columns.size}>
+      <Wires columns={with_gap_filled(@columns, @cards.planned)}/>
       for index, era in workspace.design.tree.eras key index {
         <section class="era" style.--era={index} aria-label={era.name}>
           <EraHeader index={index} era={era} outcome={workspace.report.eras[index]}/>
@@ -25,4 +28,15 @@ pub view Board() {
       }
     </div>
   </section>
+}
+
+// The columns as they look during a drag, with the held card in the gap that has opened for it.
+fn with_gap_filled(
+  take columns: List<List<Tech>>,
+  planned: sortable.Move<Id>?,
+) -> List<List<Tech>> {
+  move = planned else return columns
+  held = columns[move.from.list].remove(move.from.index)
+  columns[move.to.list].insert(move.to.index, held)
+  columns
 }

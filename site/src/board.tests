@@ -1,5 +1,5 @@
 import test_tabs { css, open_tab }
-import ./helpers { column, hold_over, move_by_keys, open_board, turns_on }
+import ./helpers { card, column, hold_over, move_by_keys, open_board, turns_on }
 
 with test_tabs
 
@@ -61,4 +61,27 @@ test "a saved board that breaks the rules isn't loaded" {
   tab.store(:local, "design", saved.replace(`"Pottery","era":0`, `"Pottery","era":3`))
   tab.reload()
   expect column(tab, "Ancient").has("Pottery") and column(tab, "Renaissance").has("Alchemy")
+}
+
+test "pointing at a card picks out what it needs and what needs it" {
+  tab = open_board()
+  tab.hover(card("Guilds"))
+  expect tab.texts(css(".related .name"))
+    == ["Mining", "Bronze Working", "Currency", "Guilds", "Banking", "Factories"]
+  expect tab.count(css(".wires .lit")) == 5
+}
+
+fn is_near(a: F64, b: F64) -> Bool { (a - b).abs() < 2.0 }
+
+test "a line joins its two cards, whatever the window's width" {
+  tab = open_board()
+  tab.click("Edit War Elephants")
+  for width in [900, 1700] {
+    tab.resize(width, 900)
+    line = tab.bounding_box(css(".wires .lit .line"))
+    (from, to) = (tab.bounding_box(card("The Wheel")), tab.bounding_box(card("War Elephants")))
+    expect is_near(line.x, from.x + from.width) and is_near(line.x + line.width, to.x)
+    expect is_near(line.y + line.height, from.y + from.height / 2.0)
+    expect is_near(line.y, to.y + to.height / 2.0)
+  }
 }

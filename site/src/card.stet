@@ -2,15 +2,25 @@
 import icons { Icon }
 import ./rules/players { Run }
 import ./rules/tree { Tech }
+import ./selection
 import ./words
 import ./workspace
 
 pub view Card(tech: Tech) {
   live reason = workspace.report.why_unchosen(tech.id)
 
-  <div class="tech" class.unchosen={@reason is not none} data-name={tech.name}>
+  <div
+    class="tech"
+    class.unchosen={@reason is not none}
+    class.related={selection.family.has(tech.id)}
+    class.selected={selection.tech?.id == tech.id}
+    data-name={tech.name}
+    on.click={selection.select(tech.id)}
+    on.pointerenter={selection.point_at(tech.id)}
+    on.pointerleave={selection.point_at(none)}
+  >
     <div class="title">
-      <span class="name">{tech.name}</span>
+      <button class="plain name" aria-label="Edit {tech.name}">{tech.name}</button>
       if workspace.report.design.goal_card()?.id == tech.id {
         <span
           class="goal"

@@ -1,0 +1,18 @@
+// Which card is open for editing, and which one's prerequisites are picked out.
+import ./rules/tree { Id, Tech }
+import ./rules/wiring { Family }
+import ./workspace
+
+var chosen: Id? = none
+var pointed_at: Id? = none
+
+// This is none if the card has gone, as it does when adding it is undone.
+pub live tech: Tech? = if @chosen is some(id) { workspace.design.tree.techs.get(id) } else { none }
+
+pub live family = Family.of(workspace.design.tree, @pointed_at else @chosen)
+
+pub fn select(id: Id) { @chosen = id }
+
+pub fn clear() { @chosen = none }
+
+pub fn point_at(id: Id?) { @pointed_at = id }
