@@ -27,7 +27,10 @@
 
 .app {
   display: grid;
-  grid-template: "toolbar" auto "board" minmax(0, 1fr) / minmax(0, 1fr);
+  grid-template:
+    "toolbar toolbar" auto
+    "board side" minmax(0, 1fr)
+    / minmax(0, 1fr) 19.5rem;
   height: 100dvh;
 }
 
@@ -35,3 +38,28 @@
 .cards .sortable-row { position: relative; display: block; padding: 0; border: 0; border-radius: 0.5rem }
 .cards .sortable-handle { position: absolute; z-index: 1; inset: 0.125rem 0.125rem auto auto; opacity: 0.55 }
 .cards .sortable-row:hover .sortable-handle, .cards .sortable-handle:focus-visible { opacity: 1 }
+
+.panel {
+  grid-area: side;
+  overflow-y: auto;
+  padding: 0.75rem 1rem 1rem;
+  border-block-start: 1px solid var(--border);
+  border-inline-start: 1px solid var(--border);
+  background: var(--card);
+}
+
+/* A name that's edited where it stands looks like a heading until it's pointed at. */
+input.heading {
+  width: 100%;
+  min-width: 0;
+  padding-inline: 0.375rem;
+  border-color: transparent;
+  background: none;
+  box-shadow: none;
+  font-family: var(--font-heading);
+  font-size: 1.25rem;
+  font-weight: 700;
+  text-overflow: ellipsis;
+}
+
+input.heading:hover, input.heading:focus { border-color: var(--input); background: var(--card) }

@@ -3,12 +3,17 @@
 import widgets/toasts
 import widgets/tooltips
 import ./board { Board }
+import ./inspector { Inspector }
+import ./selection
 import ./toolbar { Toolbar }
 
 view Page() {
   <main class="app">
     <Toolbar/>
     <Board/>
+    <aside class="panel" tabindex="-1">
+      if selection.tech is some(tech) { <Inspector key={tech.id} tech={tech}/> }
+    </aside>
     <toasts.ToastList/>
     <tooltips.Tooltips/>
   </main>

@@ -22,3 +22,5 @@
 }
 
 .cards { flex: 1; gap: var(--card-gap); align-content: start; min-height: var(--card-height) }
+
+.add { margin-top: 0.5rem; color: var(--muted-foreground) }

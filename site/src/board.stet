@@ -1,8 +1,10 @@
 // The board: a column of cards for each era, to drag among.
+import icons { Icon }
 import extra/sortable
 import ./card { Card }
 import ./era_header { EraHeader }
 import ./rules/tree { Id, Tech }
+import ./selection
 import ./wires { Wires }
 import ./workspace
 
@@ -24,10 +26,24 @@ pub view Board() {
           <sortable.Column board={@cards} index={index} label="{era.name} cards" class="cards">
             view row(tech) { <Card tech={tech}/> }
           </sortable.Column>
+          <button
+            class="ghost small add"
+            aria-label="Add a technology to {era.name}"
+            on.click={add_tech(index)}
+          >
+            <Icon name={icons.plus}/>"Add a technology"
+          </button>
         </section>
       }
     </div>
   </section>
+}
+
+fn add_tech(era: Size) {
+  id = workspace.design.tree.unused_id()
+  if not workspace.make(:add_tech(id, era)) { return }
+  selection.select(id)
+  Window.focus("tech-name")
 }
 
 // The columns as they look during a drag, with the held card in the gap that has opened for it.

@@ -34,3 +34,8 @@ pub fn open_board() -> BrowserTab {
   tab.resize(1440, 900)
   tab
 }
+
+pub fn enter(tab: BrowserTab, field: Str, text: Str) {
+  tab.type(field, text)
+  tab.press("enter")
+}

@@ -1,5 +1,6 @@
 // The phrases that several parts of the page share.
 import ./rules/players { Player }
+import ./rules/report { Reason }
 
 pub fn discoveries(count: Int) -> Text { count.with_noun("discovery", "discoveries") }
 
@@ -13,6 +14,16 @@ pub fn listed(names: [Text]) -> Text {
 pub fn who(players: [Player]) -> Text {
   if players.size == Player.all.size { return "everyone" }
   listed(players.map(player => "{player.label}"))
+}
+
+pub fn reason(why: Reason) -> Text {
+  match why {
+    :era_shut => "Its era never opened."
+    :never_offered => "No one had its era and its prerequisites in time."
+    :passed_over(since) => "It was on offer from turn {since}, and was passed over."
+    :still_saving(player, lacking) =>
+      "{player.label} was saving for it at the end, {lacking.with_noun("point", "points")} short."
+  }
 }
 
 expect listed([]) == "" and listed(["A"]) == "A" and listed(["A", "B", "C"]) == "A, B and C"

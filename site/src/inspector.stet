@@ -1,0 +1,141 @@
+// The panel in which a card is edited.
+import icons { Icon }
+import text_search
+import widgets/combobox { MultiSelect, Option }
+import widgets/toasts
+import ./name_field { NameField }
+import ./rules/players { Run }
+import ./rules/tree { Tech }
+import ./selection
+import ./words
+import ./workspace
+
+pub view Inspector(tech: Tech) {
+  live tree = workspace.design.tree
+  live is_goal = workspace.design.goal_card()?.id == tech.id
+
+  fn remove() {
+    name = copy tech.name
+    if workspace.make(:remove_tech(tech.id)) { toasts.show("{name} was deleted.") }
+    selection.clear()
+  }
+
+  <section class="inspector" aria-label="Card">
+    <header>
+      <NameField
+        id="tech-name"
+        class="heading"
+        aria-label="Name"
+        current={tech.name}
+        on.rename={workspace.make(:rename_tech(tech.id, value))}
+      />
+      <button class="ghost icon" aria-label="Close card" on.click={selection.clear()}>
+        <Icon name={icons.x}/>
+      </button>
+    </header>
+    <div class="pair">
+      <label>
+        "Cost"
+        <input
+          type="number"
+          min="1"
+          value={tech.cost}
+          on.change={workspace.make(:set_cost(tech.id, value))}
+        />
+      </label>
+      <label>
+        "Income bonus"
+        <input
+          type="number"
+          min="0"
+          value={tech.bonus}
+          on.change={workspace.make(:set_bonus(tech.id, value))}
+        />
+      </label>
+    </div>
+    <label>
+      "Era"
+      <select value={tech.era} on.change={workspace.make(:move(tech.id, value, none))}>
+        for index, era in @tree.eras key index { <option value="{index}">{era.name}</option> }
+      </select>
+    </label>
+    <Prerequisites tech={tech}/>
+    <Arrivals tech={tech}/>
+    <footer>
+      <button class="small" disabled={@is_goal} on.click={workspace.make(:set_goal(tech.id))}>
+        <Icon name={icons.star}/>
+        if @is_goal { "The Beeliner's goal" } else { "Beeline for this" }
+      </button>
+      <button class="small ghost danger" on.click={remove()}>
+        <Icon name={icons.trash_2}/>"Delete"
+      </button>
+    </footer>
+  </section>
+}
+
+fn option_for(tech: Tech) -> Option { Option { value: "{tech.id}", label: tech.name } }
+
+// Only the cards that the rules allow are offered.
+view Prerequisites(tech: Tech) {
+  var typed = ""
+  live tree = workspace.design.tree
+  live allowed = @tree.cards().filter(other => @tree.can_link(tech.id, other.id))
+  live dependents = @tree.cards().filter(other => other.needs.has(tech.id))
+
+  <div class="field">
+    <label for="tech-needs">"Prerequisites"</label>
+    <MultiSelect
+      id="tech-needs"
+      placeholder="Add one…"
+      chosen={tech.needs.filter_map(need => option_for(try @tree.techs.get(need)))}
+      options={@allowed.filter(other => text_search.contains(other.name, @typed)).map(option_for)}
+      no_options="No match. A prerequisite can't be in a later era, or need this card."
+      on.search={@typed = value}
+      on.change={workspace.make(
+        :set_needs(tech.id, value.filter_map(option => option.value.to_int()))
+      )}
+    />
+    if not @dependents.is_empty() {
+      <small class="leads-to">
+        "Leads to {words.listed(@dependents.map(other => other.name))}."
+      </small>
+    }
+  </div>
+}
+
+view Arrivals(tech: Tech) {
+  <div class="field">
+    <h3>"Who gets it"</h3>
+    if workspace.report.why_unchosen(tech.id) is some(reason) {
+      <p class="reason">"Nobody. {words.reason(reason)}"</p>
+    } else {
+      <ul class="fates">
+        for run in workspace.report.runs { <Fate run={run} tech={tech}/> }
+      </ul>
+    }
+  </div>
+}
+
+view Fate(run: Run, tech: Tech) {
+  <li data-player={run.player.name}>
+    <b>{run.player.label}</b>
+    <div>
+      if run.game.turn_of(tech.id) is some(turn) {
+        <span class="turn">
+          "Turn {turn}"
+          if workspace.report.wait_for(run.player, tech.id) is some(wait) {
+            ", after a wait of {wait.turns()}"
+          }
+        </span>
+        if tech.bonus > 0 {
+          earned = tech.bonus * (run.game.turns.size - turn)
+          <small class.success={earned >= tech.cost}>
+            "Earns back {earned.with_commas()} of {tech.cost.with_commas()}"
+          </small>
+        }
+      } else {
+        <span class="turn muted">"Never"</span>
+      }
+    </div>
+  </li>
+}

@@ -1,0 +1,97 @@
+import test_tabs { css, open_tab, role }
+import ./helpers { card, column, enter, turns_on }
+
+with test_tabs
+
+test "a new cost is played out as soon as it's entered" {
+  tab = open_tab("/")
+  tab.click("Edit Pottery")
+  enter(tab, "Cost", "4")
+  expect tab.texts(css("[data-name=Pottery] .cost")) == ["4 pts"]
+
+  // With 1 point left and 6 a turn, Thrifty has 25 for Mining on turn 5.
+  expect turns_on(tab, "Pottery").starts_with("1 1 1 ")
+    and turns_on(tab, "Mining").starts_with("5 ")
+}
+
+test "a cost or a name that makes no sense changes nothing" {
+  tab = open_tab("/")
+  tab.click("Edit Pottery")
+  for typed in ["0", "-3", "1.5", "", "1000000"] { enter(tab, "Cost", typed) }
+  enter(tab, "Income bonus", "-1")
+  enter(tab, "Name", "   ")
+  expect tab.is_disabled("Undo") and tab.value("Name") == "Pottery"
+  expect tab.texts(css("[data-name=Pottery] .figures span")) == ["15 pts", "+1 a turn"]
+}
+
+test "a cost that's left half typed goes to its own card, and not to the next" {
+  tab = open_tab("/")
+  tab.click("Edit Pottery")
+  tab.type("Cost", "17")
+  tab.click("Edit Mining")
+  expect tab.value("Cost") == "20"
+  expect tab.texts(css("[data-name=Pottery] .cost")) == ["17 pts"]
+}
+
+test "the panel says when each player gets a card, and what it earns" {
+  tab = open_tab("/")
+  tab.click("Edit Banking")
+
+  // 14 a turn is paid for the 20, 37 and 40 turns that are left of 90.
+  expect tab.texts(css(".fates small"))
+    == ["Earns back 280 of 190", "Earns back 518 of 190", "Earns back 560 of 190"]
+  expect tab.texts(css(".fates .turn")) == ["Turn 70", "Turn 53", "Turn 50", "Never"]
+  expect tab.is_visible("Leads to Factories.")
+}
+
+test "only prerequisites that keep the rules are offered" {
+  tab = open_tab("/")
+  tab.click("Edit Mining")
+  tab.type("Prerequisites", "in")
+
+  // Bronze Working needs Mining, and Iron Working is in a later era.
+  expect tab.texts(role(:option)).filter(name => name.contains("ing")) == ["Writing", "Sailing"]
+  tab.click(role(:option, "Sailing"))
+
+  // Thrifty takes Pottery on turn 3, The Wheel on 7 and Sailing on 11, which leaves 3 points.
+  expect turns_on(tab, "Mining").starts_with("14 ")
+  tab.press("escape")
+  tab.click(css(".chip-remove"))
+  expect turns_on(tab, "Mining").starts_with("7 ")
+}
+
+test "choosing an era moves the card, with whatever needs it" {
+  tab = open_tab("/")
+  tab.click("Edit Compass")
+  tab.type("Era", "Industrial")
+  expect column(tab, "Industrial").has("Compass") and column(tab, "Industrial").has("Astronomy")
+}
+
+test "a card is added and named, and Undo takes away both it and its panel" {
+  tab = open_tab("/")
+  tab.click("Add a technology to Classical")
+  expect tab.is_focused("Name") and tab.value("Cost") == "70"
+  enter(tab, "Name", " Drama ")
+  expect column(tab, "Classical").last() == "Drama"
+  tab.click("Undo")
+  tab.click("Undo")
+  expect column(tab, "Classical").size == 5 and tab.count(css(".inspector")) == 0
+}
+
+test "deleting a card frees what needed it, and Undo restores the link" {
+  tab = open_tab("/")
+  tab.click("Edit Guilds")
+  tab.click("Delete")
+  tab.click("Edit Banking")
+  expect tab.count(css(".chip")) == 0 and tab.count(card("Guilds")) == 0
+  tab.click("Undo")
+  expect tab.has_text(css(".chip"), "Guilds")
+}
+
+test "the Beeliner heads for the starred card" {
+  tab = open_tab("/")
+  tab.click("Edit Sailing")
+  tab.click("Beeline for this")
+  expect turns_on(tab, "Sailing").ends_with(" 5")
+  expect tab.texts(css(".tech:has(.goal) .name")) == ["Sailing"]
+}
