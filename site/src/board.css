@@ -4,7 +4,7 @@
 .board {
   --card-height: 4.5rem;
   --card-gap: 0.5rem;
-  --header-height: 5.25rem;
+  --header-height: 5.625rem;
   position: relative;
   display: grid;
   grid-auto-columns: minmax(13.75rem, 1fr);
@@ -19,6 +19,11 @@
   flex-direction: column;
   padding: 0 8% 0.75rem;
   background: linear-gradient(var(--era-color) 0.25rem, color-mix(in oklab, var(--era-color) 22%, var(--background)) 0);
+}
+
+.era.locked {
+  background: linear-gradient(var(--destructive-fill) 0.25rem, transparent 0),
+    repeating-linear-gradient(135deg, var(--destructive-soft) 0 0.5rem, var(--background) 0 1rem);
 }
 
 .cards { flex: 1; gap: var(--card-gap); align-content: start; min-height: var(--card-height) }

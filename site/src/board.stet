@@ -21,7 +21,12 @@ pub view Board() {
     <div class="board" style.--columns={@columns.size}>
       <Wires columns={with_gap_filled(@columns, @cards.planned)}/>
       for index, era in workspace.design.tree.eras key index {
-        <section class="era" style.--era={index} aria-label={era.name}>
+        <section
+          class="era"
+          class.locked={workspace.report.eras[index].missing > 0}
+          style.--era={index}
+          aria-label={era.name}
+        >
           <EraHeader index={index} era={era} outcome={workspace.report.eras[index]}/>
           <sortable.Column board={@cards} index={index} label="{era.name} cards" class="cards">
             view row(tech) { <Card tech={tech}/> }

@@ -1,25 +1,67 @@
 // The top of an era's column: its name, its gate, and what went wrong there.
 import icons { Icon }
+import widgets/toasts
+import ./name_field { NameField }
 import ./rules/report { EraReport }
 import ./rules/tree { Era }
 import ./words
+import ./workspace
 
 pub view EraHeader(index: Size, era: Era, outcome: EraReport) {
   <header>
-    <h2>{era.name}</h2>
-    <p class="gate">
-      if index == 0 { "Open from the start" } else { "Opens at {words.discoveries(era.opens_at)}" }
-    </p>
-    <p class="trouble">
-      if outcome.missing > 0 {
-        <span class="badge danger">
-          <Icon name={icons.lock}/>"Can't open: {words.discoveries(outcome.missing)} missing"
-        </span>
-      } else if not outcome.skipped_by.is_empty() {
-        <span class="badge warning">
-          <Icon name={icons.fast_forward}/>"Skipped by {words.who(outcome.skipped_by)}"
-        </span>
+    <div class="title">
+      <NameField
+        id="era-{index}"
+        class="heading"
+        aria-label="Name of era {index + 1}"
+        current={era.name}
+        on.rename={workspace.make(:rename_era(index, value))}
+      />
+      if workspace.design.tree.eras.size > 1 {
+        <button
+          class="ghost icon small remove"
+          aria-label="Remove {era.name}"
+          data-tip="Remove this era, and keep its cards"
+          on.click={remove(index)}
+        >
+          <Icon name={icons.x}/>
+        </button>
       }
-    </p>
+    </div>
+    if index == 0 {
+      <p class="gate">"Open from the start"</p>
+    } else {
+      <p class="gate" data-tip="Discoveries from all the earlier eras count">
+        "Opens at"
+        <input
+          type="number"
+          min="0"
+          aria-label="Discoveries that open {era.name}"
+          value={era.opens_at}
+          on.change={workspace.make(:set_gate(index, value))}
+        />
+        if era.opens_at == 1 { "discovery" } else { "discoveries" }
+      </p>
+    }
+    <Trouble outcome={outcome}/>
   </header>
+}
+
+fn remove(index: Size) {
+  eras = copy workspace.design.tree.eras
+  if not workspace.make(:remove_era(index)) { return }
+  heir = eras[if index == 0 { 1 } else { index - 1 }]
+  toasts.show("{eras[index].name} was merged into {heir.name}.")
+}
+
+view Trouble(outcome: EraReport) {
+  if outcome.missing > 0 {
+    <p class="trouble locked">
+      <Icon name={icons.lock}/><span>"{words.discoveries(outcome.missing)} missing"</span>
+    </p>
+  } else if not outcome.skipped_by.is_empty() {
+    <p class="trouble" data-tip="Skipped by {words.who(outcome.skipped_by)}">
+      <Icon name={icons.fast_forward}/><span>"Skipped by {words.who(outcome.skipped_by)}"</span>
+    </p>
+  }
 }

@@ -10,3 +10,5 @@ h1 { display: flex; align-items: center; gap: 0.5rem; margin: 0; font-size: 1.25
 h1 :global(svg) { color: var(--primary-text) }
 
 .tools { display: flex; align-items: center; gap: 0.25rem; margin-inline-start: auto }
+
+header > :global(input.heading) { max-width: 22rem; color: var(--primary-text); font-style: italic; font-weight: 400 }

@@ -1,11 +1,23 @@
 // The bar along the top of the page.
 import icons { Icon }
+import ./name_field { NameField }
+import ./settings { Settings }
 import ./workspace
 
 pub view Toolbar() {
   <header>
     <h1><Icon name={icons.landmark}/><span>"Technology Era Board"</span></h1>
+    <NameField
+      class="heading"
+      aria-label="Campaign title"
+      current={workspace.design.title}
+      on.rename={workspace.make(:set_title(value))}
+    />
     <div class="tools">
+      <Settings/>
+      <button class="ghost" aria-label="Add an era" on.click={add_era()}>
+        <Icon name={icons.plus}/><span class="wide-only">"Add an era"</span>
+      </button>
       <button
         class="ghost icon"
         aria-label="Undo"
@@ -26,4 +38,8 @@ pub view Toolbar() {
       </button>
     </div>
   </header>
+}
+
+fn add_era() {
+  if workspace.make(:add_era) { Window.focus("era-{workspace.design.tree.eras.size - 1}") }
 }
