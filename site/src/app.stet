@@ -5,12 +5,14 @@ import widgets/tooltips
 import ./board { Board }
 import ./inspector { Inspector }
 import ./selection
+import ./timeline { Timeline }
 import ./toolbar { Toolbar }
 
 view Page() {
   <main class="app">
     <Toolbar/>
     <Board/>
+    <Timeline/>
     <aside class="panel" tabindex="-1">
       if selection.tech is some(tech) { <Inspector key={tech.id} tech={tech}/> }
     </aside>

@@ -9,7 +9,8 @@ var pointed_at: Id? = none
 // This is none if the card has gone, as it does when adding it is undone.
 pub live tech: Tech? = if @chosen is some(id) { workspace.design.tree.techs.get(id) } else { none }
 
-pub live family = Family.of(workspace.design.tree, @pointed_at else @chosen)
+pub live in_focus: Id? = @pointed_at else @chosen
+pub live family = Family.of(workspace.design.tree, @in_focus)
 
 pub fn select(id: Id) { @chosen = id }
 

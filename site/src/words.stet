@@ -1,6 +1,6 @@
 // The phrases that several parts of the page share.
 import ./rules/players { Player }
-import ./rules/report { Reason }
+import ./rules/report { Reason, Wait }
 
 pub fn discoveries(count: Int) -> Text { count.with_noun("discovery", "discoveries") }
 
@@ -14,6 +14,13 @@ pub fn listed(names: [Text]) -> Text {
 pub fn who(players: [Player]) -> Text {
   if players.size == Player.all.size { return "everyone" }
   listed(players.map(player => "{player.label}"))
+}
+
+pub fn wait(long: Wait) -> Text {
+  (player, length) = (long.player.label, turns(long.turns()))
+  tech = long.aim else return "{player} has nothing to research for the last {length}"
+  if long.is_rewarded { return "{player} waits {length} for {tech.name}" }
+  "{player} saves the last {length} for {tech.name}, in vain"
 }
 
 pub fn reason(why: Reason) -> Text {

@@ -1,0 +1,37 @@
+// The campaign from left to right, with a lane for each player and the controls to play it.
+import icons { Icon }
+import ./lane { Lane, percent }
+import ./playback
+import ./rules/pace
+import ./workspace
+
+pub view Timeline() {
+  live turns = workspace.design.turns
+
+  <section class="timeline" aria-label="Timeline">
+    <div class="controls">
+      <button class="primary small" on.click={playback.toggle()}>
+        if playback.is_playing {
+          <Icon name={icons.pause}/>"Pause"
+        } else {
+          <Icon name={icons.play}/>"Play"
+        }
+      </button>
+    </div>
+    <div class="axis">
+      for tick in pace.ticks(@turns) {
+        <span aria-hidden="true" style.left="{percent(tick, @turns)}%">"{tick}"</span>
+      }
+      <input
+        type="range"
+        aria-label="Turn"
+        min="0"
+        max={@turns}
+        value={playback.turn}
+        on.input={playback.go_to(value)}
+      />
+    </div>
+    <p class="clock">"Turn " <b>"{playback.turn}"</b> " of {@turns}"</p>
+    for run in workspace.report.runs { <Lane run={run}/> }
+  </section>
+}

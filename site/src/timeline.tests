@@ -1,0 +1,63 @@
+import test_tabs { BrowserTab, css, open_tab, wait }
+import ./helpers { enter, open_board }
+
+with test_tabs
+
+fn in_lane(player: Str, selector: Str) -> Text { css(".lane[data-player={player}] {selector}") }
+
+fn clock(tab: BrowserTab) -> Text { tab.texts(css(".clock")).join("") }
+
+test "a lane shows when each era opened, and crosses out those that were skipped" {
+  tab = open_tab("/")
+
+  // These are the turns of Thrifty's 3rd, 7th, 10th and 15th discoveries.
+  expect tab.texts(in_lane("thrifty", ".span"))
+    == ["Ancient", "10 Classical", "28 Medieval", "42 Renaissance", "66 Industrial"]
+  expect tab.texts(in_lane("thrifty", "s")) == ["Medieval", "Renaissance"]
+  expect tab.count(in_lane("beeliner", ".span")) == 4
+    and tab.count(in_lane("beeliner", ".dot")) == 14
+}
+
+test "discoveries and waits are drawn at their turns" {
+  tab = open_board()
+  track = tab.bounding_box(in_lane("beeliner", ".track"))
+  steel = tab.bounding_box(in_lane("beeliner", ".dot[data-tip='Steel, turn 50']"))
+  waited = tab.bounding_box(css(".wait[data-tip='Beeliner waits 17 turns for Steel']"))
+  edges = [waited.x, waited.x + waited.width, steel.x + steel.width / 2.0]
+  expect edges.map(x => ((x - track.x) / track.width * 90.0).round()) == [33.0, 50.0, 50.0]
+}
+
+test "winding back shows where each player stood" {
+  tab = open_tab("/")
+  tab.type("Turn", "5")
+
+  // Thrifty spent its first 15 points on Pottery, and has since had two turns at 6.
+  expect tab.texts(in_lane("thrifty", ".standing > *"))
+    == ["1 found · 6 a turn", "12/20 for Mining"]
+  tab.type("Turn", "3")
+  expect tab.texts(in_lane("thrifty", ".standing > *")) == ["1 found · 5 a turn", "0 in hand"]
+}
+
+test "Play starts over, can be paused, and stops at the end" {
+  tab = open_tab("/")
+  tab.click("Play")
+  expect clock(tab) == "Turn 0 of 90"
+  wait(2100ms)
+  tab.click("Pause")
+  wait(5s)
+  expect clock(tab) == "Turn 12 of 90"
+  tab.click("Play")
+  wait(20s)
+  expect clock(tab) == "Turn 90 of 90" and tab.is_visible("Play")
+}
+
+test "the turn stays within a campaign whose length changes" {
+  tab = open_tab("/")
+  tab.click("Campaign settings")
+  enter(tab, "Length in turns", "120")
+  expect clock(tab) == "Turn 120 of 120" and tab.value("Turn") == "120"
+  tab.press("escape")
+  tab.type("Turn", "110")
+  tab.click("Undo")
+  expect clock(tab) == "Turn 90 of 90"
+}
