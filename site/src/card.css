@@ -26,25 +26,14 @@
 .figures { display: flex; gap: 0.5rem; overflow: hidden; color: var(--muted-foreground); font-size: 0.75rem; white-space: nowrap }
 .bonus { color: var(--success) }
 
-.arrivals { display: grid; grid-template-columns: repeat(4, minmax(0, 1fr)); gap: 0.1875rem }
+.arrivals { display: grid; grid-template-columns: repeat(4, minmax(0, 1fr)); gap: 0.1875rem; height: 1.25rem; font-size: 0.75rem }
 
-.arrival, .verdict {
-  position: relative;
-  display: flex;
-  align-items: center;
-  justify-content: center;
-  gap: 0.1875rem;
-  height: 1.25rem;
+.verdict {
+  grid-column: 1 / -1;
   border-radius: 0.3125rem;
-  font-size: 0.75rem;
-  font-variant-numeric: tabular-nums;
+  background: var(--secondary);
+  color: var(--muted-foreground);
+  font-style: italic;
+  line-height: 1.25rem;
+  text-align: center;
 }
-
-.arrival { background: color-mix(in oklab, var(--player) 13%, var(--card)); color: var(--player) }
-.arrival small { color: inherit; font-size: 0.625rem }
-.arrival.missed { background: var(--muted); color: var(--muted-foreground) }
-.arrival.missed b { font-weight: 400 }
-.arrival.waited { background: var(--wait-soft); box-shadow: inset 0 0 0 1px var(--wait) }
-.arrival :global(svg) { flex: none; width: 0.625rem; height: 0.625rem; color: var(--warning) }
-
-.verdict { grid-column: 1 / -1; background: var(--secondary); color: var(--muted-foreground); font-style: italic }

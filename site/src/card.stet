@@ -1,13 +1,16 @@
 // A technology's card, with the turn on which each player discovered it.
 import icons { Icon }
-import ./rules/players { Run }
+import ./arrival { Arrival }
+import ./playback
+import ./rules/report { Reason }
 import ./rules/tree { Tech }
 import ./selection
 import ./words
 import ./workspace
 
 pub view Card(tech: Tech) {
-  live reason = workspace.report.why_unchosen(tech.id)
+  // Nothing is known to be unchosen until the campaign is over.
+  live reason = if playback.is_at_end { workspace.report.why_unchosen(tech.id) } else { none }
 
   <div
     class="tech"
@@ -39,38 +42,17 @@ pub view Card(tech: Tech) {
       }
     </div>
     <div class="arrivals">
-      match @reason {
-        none => for run in workspace.report.runs { <Arrival run={run} tech={tech}/> }
-        some(:era_shut | :never_offered) => <span class="verdict">"Never on offer"</span>
-        some(_) => <span class="verdict">"Nobody chose this"</span>
+      if @reason is some(why) {
+        <span class="verdict" data-tip={words.reason(why)}>{verdict(why)}</span>
+      } else {
+        for run in workspace.report.runs { <Arrival run={run} tech={tech}/> }
       }
     </div>
   </div>
 }
 
-view Arrival(run: Run, tech: Tech) {
-  live turn = run.game.turn_of(tech.id)
-  live wait = workspace.report.wait_for(run.player, tech.id)
-  live story = match (@turn, @wait) {
-    (none, _) => "{run.player.label} never got it"
-    (some(found_on), none) => "{run.player.label} got it on turn {found_on}"
-    (some(found_on), some(long)) =>
-      "{run.player.label} got it on turn {found_on}, after waiting {words.turns(long.turns())}"
-  }
-
-  <span
-    class="arrival"
-    class.missed={@turn is none}
-    class.waited={@wait is not none}
-    data-player={run.player.name}
-    data-tip={@story}
-    role="img"
-    aria-label={@story}
-  >
-    <small>{run.player.label[..1]}</small>
-    <b>
-      if @turn is some(found_on) { "{found_on}" } else { "–" }
-    </b>
-    if @wait is not none { <Icon name={icons.hourglass}/> }
-  </span>
+table verdict(reason: Reason) -> Str {
+  :era_shut or :never_offered => "Never on offer"
+  :passed_over(_)             => "Nobody chose this"
+  :still_saving(_, _)         => "Nobody could pay in time"
 }

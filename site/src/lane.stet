@@ -1,5 +1,4 @@
 // One player's row of the timeline: its eras, its discoveries and its long waits.
-import icons { Icon }
 import ./playback
 import ./rules/pace { Span }
 import ./rules/players { Run }
@@ -18,7 +17,12 @@ pub view Lane(run: Run) {
     <div class="track">
       for span in pace.spans(run.game) if span.from < span.to { <EraSpan run={run} span={span}/> }
       for wait in @waits key wait.from {
-        <span class="wait" data-tip={words.wait(wait)} style.left="{percent(wait.from, @turns)}%" style.width="{percent(wait.turns(), @turns)}%"></span>
+        <span
+          class="wait"
+          data-tip={words.wait(wait)}
+          style.left="{percent(wait.from, @turns)}%"
+          style.width="{percent(wait.turns(), @turns)}%"
+        ></span>
       }
       for made in run.game.found key made.tech.id {
         <span
@@ -31,7 +35,9 @@ pub view Lane(run: Run) {
           on.pointerleave={selection.point_at(none)}
         ></span>
       }
-      if not playback.is_at_end { <span class="future" style.left="{percent(playback.turn, @turns)}%"></span> }
+      if not playback.is_at_end {
+        <span class="future" style.left="{percent(playback.turn, @turns)}%"></span>
+      }
     </div>
     <Standing run={run}/>
   </div>

@@ -20,7 +20,9 @@ pub fn toggle() {
 }
 
 // The end isn't kept as a number, so that the board stays there if the campaign gets longer.
-fn wind(chosen: Int) { @wound_to = if chosen < workspace.design.turns { chosen } else { none } }
+fn wind(chosen: Int) {
+  @wound_to = if chosen < workspace.design.turns { chosen } else { none }
+}
 
 task play {
   run while @is_playing

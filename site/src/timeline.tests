@@ -1,5 +1,5 @@
 import test_tabs { BrowserTab, css, open_tab, wait }
-import ./helpers { enter, open_board }
+import ./helpers { enter, open_board, turns_on }
 
 with test_tabs
 
@@ -60,4 +60,17 @@ test "the turn stays within a campaign whose length changes" {
   tab.type("Turn", "110")
   tab.click("Undo")
   expect clock(tab) == "Turn 90 of 90"
+}
+
+test "the cards show only what has happened by the chosen turn" {
+  tab = open_tab("/")
+  tab.type("Turn", "7")
+  expect turns_on(tab, "Mining") == "7 7 · 4" and turns_on(tab, "Writing") == "· · … ·"
+  expect tab.attribute(css("[data-name=Writing] [data-player=investor]"), "aria-label")
+    == "Investor has saved 24 of 30"
+  expect tab.count(css(".verdict")) == 0 and tab.count(css(".waited")) == 0
+  tab.type("Turn", "90")
+  expect tab.texts(css(".verdict"))
+    == ["Nobody chose this", "Nobody chose this", "Nobody could pay in time"]
+  expect tab.texts(css(".tech:has(.waited) .name")) == ["Steel", "Gunpowder"]
 }
