@@ -4,6 +4,7 @@ import widgets/toasts
 import widgets/tooltips
 import ./board { Board }
 import ./inspector { Inspector }
+import ./overview { Overview }
 import ./selection
 import ./timeline { Timeline }
 import ./toolbar { Toolbar }
@@ -14,7 +15,11 @@ view Page() {
     <Board/>
     <Timeline/>
     <aside class="panel" tabindex="-1">
-      if selection.tech is some(tech) { <Inspector key={tech.id} tech={tech}/> }
+      if selection.tech is some(tech) {
+        <Inspector key={tech.id} tech={tech}/>
+      } else {
+        <Overview/>
+      }
     </aside>
     <toasts.ToastList/>
     <tooltips.Tooltips/>

@@ -15,7 +15,7 @@
 .axis span { position: absolute; top: 0; translate: -50%; color: var(--muted-foreground); font-size: 0.6875rem; line-height: 1 }
 
 /* The slider overhangs by half its thumb at each end, so that the thumb's center is on the turn. */
-.axis input { position: absolute; inset: auto -0.5rem 0; width: calc(100% + 1rem); max-width: none; height: 1.125rem; min-height: 0; margin: 0 }
+.axis input { position: absolute; inset: auto -0.5rem -0.3125rem; width: calc(100% + 1rem); max-width: none; height: 1.75rem; min-height: 0; margin: 0 }
 
 .clock { margin: 0; color: var(--muted-foreground); font-variant-numeric: tabular-nums; white-space: nowrap }
 .clock b { color: var(--foreground) }

@@ -1,0 +1,60 @@
+// What the side panel shows while no card is open: the findings, and who the players are.
+import icons { Icon }
+import ./findings { Finding, Kind }
+import ./rules/players { Player }
+import ./selection
+import ./workspace
+
+pub view Overview() {
+  live groups = Kind.all.map(kind => (kind, findings.of_kind(workspace.report, kind)))
+
+  <section class="overview" aria-label="Findings">
+    <h2>"What the players found"</h2>
+    if workspace.design.tree.techs.is_empty() {
+      <p class="muted">"There's nothing to research yet. Add a technology to an era."</p>
+    } else {
+      if @groups.all(((_, found)) => found.is_empty()) {
+        <p class="alert success">
+          "No long waits and no skipped eras, and every card finds a taker."
+        </p>
+      }
+      for (kind, found) in @groups if not found.is_empty() key kind {
+        <Group kind={kind} found={found}/>
+      }
+    }
+    <h2>"The players"</h2>
+    <dl>
+      for player in Player.all {
+        <div data-player={player.name}><dt>{player.label}</dt> <dd>{player.habit}</dd></div>
+      }
+    </dl>
+  </section>
+}
+
+table icon_for(kind: Kind) -> icons.Drawing {
+  :locked    => icons.lock
+  :late      => icons.flag
+  :skipped   => icons.fast_forward
+  :long_wait => icons.hourglass
+  :unchosen  => icons.ban
+}
+
+view Group(kind: Kind, found: List<Finding>) {
+  <details open data-kind={kind.name}>
+    <summary>
+      <Icon name={icon_for(kind)}/>{kind.title}<span class="badge">"{found.size}"</span>
+    </summary>
+    <ul>
+      for i, finding in found key i {
+        <li>
+          if finding.card is some(id) {
+            <button class="link subject" on.click={selection.select(id)}>{finding.subject}</button>
+          } else {
+            <span class="subject">{finding.subject}</span>
+          }
+          <small>{finding.detail}</small>
+        </li>
+      }
+    </ul>
+  </details>
+}

@@ -1,0 +1,55 @@
+import test_tabs { BrowserTab, css, open_tab, role }
+import ./helpers { enter }
+
+with test_tabs
+
+fn listed(tab: BrowserTab, kind: Str) -> List<Text> { tab.texts(css("[data-kind={kind}] li > *")) }
+
+test "the sample's findings are listed" {
+  tab = open_tab("/")
+  expect listed(tab, "locked").is_empty()
+  expect listed(tab, "late") == ["Industrial", "Beeliner ends 1 discovery short."]
+  expect listed(tab, "skipped") == [
+    "Medieval",
+    "Skipped by Thrifty, who opened Renaissance without any of its cards.",
+    "Renaissance",
+    "Skipped by Thrifty, who opened Industrial without any of its cards.",
+  ]
+  expect listed(tab, "long_wait") == [
+    "Beeliner waits 17 turns for Steel", "From turn 33 to turn 50.",
+    "Beeliner waits 17 turns for Gunpowder", "From turn 59 to turn 76.",
+  ]
+
+  // Classical and The Wheel come on turn 10, and the Investor has Renaissance and Universities
+  // on 45.
+  expect listed(tab, "unchosen") == [
+    "War Elephants",
+    "It was on offer from turn 11, and was passed over.",
+    "Alchemy",
+    "It was on offer from turn 46, and was passed over.",
+    "Railways",
+    "Investor was saving for it at the end, 89 points short.",
+  ]
+}
+
+test "each locked era is explained" {
+  tab = open_tab("/")
+  enter(tab, "Discoveries that open Medieval", "13")
+  enter(tab, "Discoveries that open Industrial", "26")
+  expect listed(tab, "locked") == [
+    "Medieval",
+    "2 discoveries missing. It opens at 13, and the eras before it hold 11.",
+    "Renaissance",
+    "2 discoveries missing. It's held up by an earlier era.",
+    "Industrial",
+    "5 discoveries missing. It opens at 26, and the eras before it hold 21.",
+  ]
+}
+
+test "a finding opens its card, and closing the card brings the findings back" {
+  tab = open_tab("/")
+  tab.click(role(:button, "Beeliner waits 17 turns for Steel"))
+  expect tab.value("Name") == "Steel" and tab.is_visible("Turn 50, after a wait of 17")
+  tab.click("Close card")
+  expect tab.is_visible("What the players found")
+}
