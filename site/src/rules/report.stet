@@ -47,6 +47,8 @@ pub fn Report.of(design: Design) -> Report {
   }
 }
 
+pub fn Report.game_of(self, player: Player) -> read Game { @runs[Int(player)].game }
+
 // The long wait that a player's discovery of this card ended, if there was one.
 pub fn Report.wait_for(self, player: Player, id: Id) -> Wait? {
   @long_waits.first_where(wait => wait.player == player and wait.is_rewarded and wait.aim?.id == id)
