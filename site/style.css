@@ -30,6 +30,7 @@
   grid-template:
     "toolbar toolbar" auto
     "board side" minmax(0, 1fr)
+    "impact side" auto
     "timeline side" auto
     / minmax(0, 1fr) 19.5rem;
   height: 100dvh;

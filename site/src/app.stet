@@ -3,6 +3,7 @@
 import widgets/toasts
 import widgets/tooltips
 import ./board { Board }
+import ./impact { Impact }
 import ./inspector { Inspector }
 import ./overview { Overview }
 import ./selection
@@ -13,6 +14,7 @@ view Page() {
   <main class="app">
     <Toolbar/>
     <Board/>
+    <Impact/>
     <Timeline/>
     <aside class="panel" tabindex="-1">
       if selection.tech is some(tech) {

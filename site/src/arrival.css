@@ -38,3 +38,7 @@ small { color: inherit; font-size: 0.625rem }
 }
 
 .hourglass :global(svg) { width: 0.5625rem; height: 0.5625rem; stroke-width: 3 }
+
+.arrival:has(.shift) { gap: 0.125rem; box-shadow: inset 0 -2px currentColor }
+.shift { color: var(--foreground); font-size: 0.625rem; letter-spacing: -0.02em }
+.fresh .shift { color: inherit }

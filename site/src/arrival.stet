@@ -1,6 +1,9 @@
 // A player's chip on a card, which shows the turn of its discovery once that turn has come.
 import icons { Icon }
+import ./impact
+import ./outcome
 import ./playback
+import ./rules/comparison { Shift }
 import ./rules/pace
 import ./rules/players { Run }
 import ./rules/tree { Tech }
@@ -18,10 +21,12 @@ fn stage_of(run: Run, tech: Tech, now: Int) -> Stage {
 
 pub view Arrival(run: Run, tech: Tech) {
   live stage = stage_of(run, tech, playback.turn)
-  live wait = if @stage is :found(_) {
-    workspace.report.wait_for(run.player, tech.id)
+  live wait = if @stage is :found(_) { outcome.report.wait_for(run.player, tech.id) } else { none }
+
+  live shift: Shift = if @stage is :found(_) | :missed and outcome.comparison is some(change) {
+    change.of_card(run.player, tech.id)
   } else {
-    none
+    :same
   }
 
   live story = match @stage {
@@ -46,13 +51,14 @@ pub view Arrival(run: Run, tech: Tech) {
     if @stage is :saving(points) {
       <span class="savings" style.width="{points * 100 / tech.cost}%"></span>
     }
-    <small>{run.player.label[..1]}</small>
+    if @shift == :same { <small>{run.player.label[..1]}</small> }
     match @stage {
       :found(turn) => <b>"{turn}"</b>
       :saving(_) => <b>"…"</b>
       :not_yet => <b>"·"</b>
       :missed => <b>"–"</b>
     }
+    if @shift != :same { <small class="shift">{impact.sign(@shift)}</small> }
     if @wait is not none {
       <span class="hourglass"><Icon name={icons.hourglass}/></span>
     }

@@ -3,32 +3,30 @@ import icons { Icon }
 import extra/sortable
 import ./card { Card }
 import ./era_header { EraHeader }
+import ./outcome
 import ./rules/tree { Id, Tech }
 import ./selection
 import ./wires { Wires }
 import ./workspace
 
 pub view Board() {
-  live columns = workspace.design.tree.columns()
-  live cards = sortable.board(
-    @columns,
-    tech => tech.id,
-    tech => tech.name,
-    on.move: workspace.make(:move(value.id, value.to.list, value.before)),
-  )
-
   <section class="scroller" aria-label="Board">
-    <div class="board" style.--columns={@columns.size}>
-      <Wires columns={with_gap_filled(@columns, @cards.planned)}/>
+    <div class="board" style.--columns={outcome.columns.size}>
+      <Wires columns={with_gap_filled(outcome.columns, outcome.cards.planned)}/>
       for index, era in workspace.design.tree.eras key index {
         <section
           class="era"
-          class.locked={workspace.report.eras[index].missing > 0}
+          class.locked={outcome.report.eras[index].missing > 0}
           style.--era={index}
           aria-label={era.name}
         >
-          <EraHeader index={index} era={era} outcome={workspace.report.eras[index]}/>
-          <sortable.Column board={@cards} index={index} label="{era.name} cards" class="cards">
+          <EraHeader index={index} era={era} report={outcome.report.eras[index]}/>
+          <sortable.Column
+            board={outcome.cards}
+            index={index}
+            label="{era.name} cards"
+            class="cards"
+          >
             view row(tech) { <Card tech={tech}/> }
           </sortable.Column>
           <button

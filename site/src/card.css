@@ -37,3 +37,19 @@
   line-height: 1.25rem;
   text-align: center;
 }
+
+.tech:has(.bound) { border-color: var(--foreground); box-shadow: 0 0 0 1px var(--foreground) }
+
+.bound {
+  position: absolute;
+  inset: -0.625rem auto auto 0.375rem;
+  max-width: 90%;
+  overflow: hidden;
+  padding: 0.0625rem 0.375rem;
+  border-radius: 0.25rem;
+  background: var(--foreground);
+  color: var(--background);
+  font-size: 0.6875rem;
+  text-overflow: ellipsis;
+  white-space: nowrap;
+}

@@ -1,6 +1,7 @@
 // A technology's card, with the turn on which each player discovered it.
 import icons { Icon }
 import ./arrival { Arrival }
+import ./outcome
 import ./playback
 import ./rules/report { Reason }
 import ./rules/tree { Tech }
@@ -10,7 +11,8 @@ import ./workspace
 
 pub view Card(tech: Tech) {
   // Nothing is known to be unchosen until the campaign is over.
-  live reason = if playback.is_at_end { workspace.report.why_unchosen(tech.id) } else { none }
+  live reason = if playback.is_at_end { outcome.report.why_unchosen(tech.id) } else { none }
+  live bound_for = outcome.brought_along_to(tech)
 
   <div
     class="tech"
@@ -22,9 +24,10 @@ pub view Card(tech: Tech) {
     on.pointerenter={selection.point_at(tech.id)}
     on.pointerleave={selection.point_at(none)}
   >
+    if @bound_for is some(era) { <span class="bound">"Comes along to {era}"</span> }
     <div class="title">
       <button class="plain name" aria-label="Edit {tech.name}">{tech.name}</button>
-      if workspace.report.design.goal_card()?.id == tech.id {
+      if outcome.report.design.goal_card()?.id == tech.id {
         <span
           class="goal"
           role="img"
@@ -45,7 +48,7 @@ pub view Card(tech: Tech) {
       if @reason is some(why) {
         <span class="verdict" data-tip={words.reason(why)}>{verdict(why)}</span>
       } else {
-        for run in workspace.report.runs { <Arrival run={run} tech={tech}/> }
+        for run in outcome.report.runs { <Arrival run={run} tech={tech}/> }
       }
     </div>
   </div>

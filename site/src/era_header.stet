@@ -7,7 +7,7 @@ import ./rules/tree { Era }
 import ./words
 import ./workspace
 
-pub view EraHeader(index: Size, era: Era, outcome: EraReport) {
+pub view EraHeader(index: Size, era: Era, report: EraReport) {
   <header>
     <div class="title">
       <NameField
@@ -43,7 +43,7 @@ pub view EraHeader(index: Size, era: Era, outcome: EraReport) {
         if era.opens_at == 1 { "discovery" } else { "discoveries" }
       </p>
     }
-    <Trouble outcome={outcome}/>
+    <Trouble report={report}/>
   </header>
 }
 
@@ -54,14 +54,18 @@ fn remove(index: Size) {
   toasts.show("{eras[index].name} was merged into {heir.name}.")
 }
 
-view Trouble(outcome: EraReport) {
-  if outcome.missing > 0 {
+view Trouble(report: EraReport) {
+  if report.missing > 0 {
     <p class="trouble locked">
-      <Icon name={icons.lock}/><span>"{words.discoveries(outcome.missing)} missing"</span>
+      <Icon name={icons.lock}/><span>"{words.discoveries(report.missing)} missing"</span>
     </p>
-  } else if not outcome.skipped_by.is_empty() {
-    <p class="trouble" data-tip="Skipped by {words.who(outcome.skipped_by)}">
-      <Icon name={icons.fast_forward}/><span>"Skipped by {words.who(outcome.skipped_by)}"</span>
+  } else if not report.skipped_by.is_empty() {
+    (names, count) = (words.who(report.skipped_by), report.skipped_by.size)
+    <p class="trouble" data-tip="Skipped by {names}">
+      <Icon name={icons.fast_forward}/>
+      <span>
+        if count == 1 { "Skipped by {names}" } else { "Skipped by {count} players" }
+      </span>
     </p>
   }
 }

@@ -4,6 +4,7 @@ import text_search
 import widgets/combobox { MultiSelect, Option }
 import widgets/toasts
 import ./name_field { NameField }
+import ./outcome
 import ./rules/players { Run }
 import ./rules/tree { Tech }
 import ./selection
@@ -106,11 +107,11 @@ view Prerequisites(tech: Tech) {
 view Arrivals(tech: Tech) {
   <div class="field">
     <h3>"Who gets it"</h3>
-    if workspace.report.why_unchosen(tech.id) is some(reason) {
+    if outcome.report.why_unchosen(tech.id) is some(reason) {
       <p class="reason">"Nobody. {words.reason(reason)}"</p>
     } else {
       <ul class="fates">
-        for run in workspace.report.runs { <Fate run={run} tech={tech}/> }
+        for run in outcome.report.runs { <Fate run={run} tech={tech}/> }
       </ul>
     }
   </div>
@@ -123,7 +124,7 @@ view Fate(run: Run, tech: Tech) {
       if run.game.turn_of(tech.id) is some(turn) {
         <span class="turn">
           "Turn {turn}"
-          if workspace.report.wait_for(run.player, tech.id) is some(wait) {
+          if outcome.report.wait_for(run.player, tech.id) is some(wait) {
             ", after a wait of {wait.turns()}"
           }
         </span>

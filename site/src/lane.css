@@ -53,3 +53,5 @@
 .standing { margin: 0; font-size: 0.8125rem; font-variant-numeric: tabular-nums; line-height: 1.2 }
 .standing > * { display: block; overflow: hidden; text-overflow: ellipsis; white-space: nowrap }
 .standing small { color: var(--muted-foreground); font-size: 0.6875rem }
+
+mark { margin-inline-end: 0.25rem; padding: 0 0.1875rem; border-radius: 0.1875rem; background: var(--foreground); color: var(--background) }

@@ -1,4 +1,6 @@
 // One player's row of the timeline: its eras, its discoveries and its long waits.
+import ./impact
+import ./outcome
 import ./playback
 import ./rules/pace { Span }
 import ./rules/players { Run }
@@ -10,7 +12,7 @@ pub fn percent(turn: Int, turns: Int) -> F64 { F64(turn) * 100.0 / F64(turns) }
 
 pub view Lane(run: Run) {
   live turns = run.game.turns.size
-  live waits = workspace.report.long_waits.filter(wait => wait.player == run.player)
+  live waits = outcome.report.long_waits.filter(wait => wait.player == run.player)
 
   <div class="lane" data-player={run.player.name}>
     <b class="player" data-tip={run.player.habit}>{run.player.label}</b>
@@ -27,6 +29,7 @@ pub view Lane(run: Run) {
       for made in run.game.found key made.tech.id {
         <span
           class="dot"
+          role="presentation"
           class.lit={selection.in_focus == made.tech.id}
           data-tip="{made.tech.name}, turn {made.turn}"
           style.left="{percent(made.turn, @turns)}%"
@@ -45,7 +48,7 @@ pub view Lane(run: Run) {
 
 view EraSpan(run: Run, span: Span) {
   live name = run.game.tree.eras[span.era].name
-  live is_skipped = workspace.report.eras.get(span.era)?.skipped_by.has(run.player) else false
+  live is_skipped = outcome.report.eras.get(span.era)?.skipped_by.has(run.player) else false
   live opening = if span.from == 0 { "is open from the start" } else { "opens on turn {span.from}" }
 
   <span
@@ -56,6 +59,9 @@ view EraSpan(run: Run, span: Span) {
     data-tip="{@name} {@opening}{if @is_skipped { ", and is skipped" } else { "" }}"
   >
     if span.from > 0 { <b>"{span.from} "</b> }
+    if outcome.comparison?.of_era(run.player, span.era) is some(shift) and shift != :same {
+      <mark>{impact.sign(shift)}</mark>
+    }
     if @is_skipped { <s>{@name}</s> } else { {@name} }
   </span>
 }

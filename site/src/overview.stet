@@ -1,12 +1,13 @@
 // What the side panel shows while no card is open: the findings, and who the players are.
 import icons { Icon }
 import ./findings { Finding, Kind }
+import ./outcome
 import ./rules/players { Player }
 import ./selection
 import ./workspace
 
 pub view Overview() {
-  live groups = Kind.all.map(kind => (kind, findings.of_kind(workspace.report, kind)))
+  live groups = Kind.all.map(kind => (kind, findings.of_kind(outcome.report, kind)))
 
   <section class="overview" aria-label="Findings">
     <h2>"What the players found"</h2>

@@ -1,6 +1,7 @@
 // The campaign from left to right, with a lane for each player and the controls to play it.
 import icons { Icon }
 import ./lane { Lane, percent }
+import ./outcome
 import ./playback
 import ./rules/pace
 import ./workspace
@@ -32,6 +33,6 @@ pub view Timeline() {
       />
     </div>
     <p class="clock">"Turn " <b>"{playback.turn}"</b> " of {@turns}"</p>
-    for run in workspace.report.runs { <Lane run={run}/> }
+    for run in outcome.report.runs { <Lane run={run}/> }
   </section>
 }

@@ -1,11 +1,10 @@
-// The design that's being worked on, which is saved in the browser, and what its games show.
+// The design that's being worked on, which is saved in the browser, and its history.
 import storage
 import extra/undo
 import widgets/toasts
 import ./rules/design { Design }
 import ./rules/design_file { DesignFile }
 import ./rules/edits { Edit }
-import ./rules/report { Report }
 import ./samples/samples { Sample }
 
 // Undo would erase what another tab has done, so a change from there ends the history.
@@ -13,13 +12,15 @@ live store = storage.slot(
   "design",
   DesignFile.of(Sample.five_ages.design()),
   from_text: read_saved,
-  on.outside_change: @history.clear(),
+  on.outside_change: forget_history(),
 )
 
 var history = undo.History<DesignFile>.new(max_steps: 200)
 
+// The design as it was before the last edit, for showing what that edit did.
+pub var previous: Design? = none
+
 pub live design = checked(@store.value)
-pub live report = Report.of(@design)
 pub live can_undo = @history.can_undo()
 pub live can_redo = @history.can_redo()
 
@@ -44,16 +45,29 @@ pub fn make(change: Edit) -> ignorable Bool {
     return false
   }
 
-  if after != before { @history.record(before) }
+  if after != before {
+    @previous = checked(before)
+    @history.record(before)
+  }
+
   true
 }
 
+pub fn forget_previous() { @previous = none }
+
+fn forget_history() {
+  forget_previous()
+  @history.clear()
+}
+
 pub fn step_back() {
+  forget_previous()
   var file = copy @store.value
   if @history.undo(edit file) { @store.set(file) }
 }
 
 pub fn step_forward() {
+  forget_previous()
   var file = copy @store.value
   if @history.redo(edit file) { @store.set(file) }
 }

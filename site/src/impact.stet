@@ -1,0 +1,64 @@
+// The line under the board, which says what a drag would do or what the last edit did.
+import ./outcome
+import ./rules/comparison { Comparison, Shift, Tally }
+import ./words
+import ./workspace
+
+pub view Impact() {
+  <div class="impact" class.preview={outcome.is_preview}>
+    <p role="status">
+      if outcome.comparison is some(change) {
+        <b>"{cause(change, outcome.is_preview)}: "</b>
+        {effect(change.tally())}
+      } else {
+        "Drag a card to another era to see what that does to the pace, or click it to edit it. Its four numbers are the turns on which the players got it."
+      }
+    </p>
+    if outcome.comparison is not none and not outcome.is_preview {
+      <button class="ghost small" on.click={workspace.forget_previous()}>"Hide changes"</button>
+    }
+  </div>
+}
+
+fn cause(change: Comparison, is_preview: Bool) -> Text {
+  moved = change.moved()
+  first = moved.first()
+    else return if is_preview { "If it's dropped here" } else { "After that change" }
+  era = change.after.design.tree.eras[first.era].name
+  cards = if moved.size > 3 {
+    "{moved.size} cards"
+  } else {
+    words.listed(moved.map(tech => tech.name))
+  }
+
+  if is_preview { "With {cards} in {era}" } else { "{cards} moved to {era}" }
+}
+
+fn effect(tally: Tally) -> Text {
+  counts = [
+    (tally.sooner, "sooner"),
+    (tally.later, "later"),
+    (tally.gained, "gained"),
+    (tally.lost, "lost"),
+  ]
+  var parts = List<Text>()
+  for (count, word) in counts {
+    if count == 0 { continue }
+    parts.push(
+      if parts.is_empty() { "{words.discoveries(count)} {word}" } else { "{count} {word}" }
+    )
+  }
+
+  if parts.is_empty() { "every discovery keeps its turn." } else { "{words.listed(parts)}." }
+}
+
+// A shift as it's written beside a turn.
+pub table sign(shift: Shift) -> Text {
+  :same          => ""
+  :sooner(turns) => "−{turns}"
+  :later(turns)  => "+{turns}"
+  :gained        => "new"
+  :lost          => "lost"
+}
+
+expect effect(Tally { later: 1, lost: 2 }) == "1 discovery later and 2 lost."
