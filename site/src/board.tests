@@ -61,6 +61,7 @@ test "a saved board that breaks the rules isn't loaded" {
   tab.store(:local, "design", saved.replace(`"Pottery","era":0`, `"Pottery","era":3`))
   tab.reload()
   expect column(tab, "Ancient").has("Pottery") and column(tab, "Renaissance").has("Alchemy")
+  expect tab.has_text(css(".impact"), "couldn't be read")
 }
 
 test "pointing at a card picks out what it needs and what needs it" {

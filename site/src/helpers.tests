@@ -39,3 +39,14 @@ pub fn enter(tab: BrowserTab, field: Str, text: Str) {
   tab.type(field, text)
   tab.press("enter")
 }
+
+pub fn start_from(tab: BrowserTab, sample: Str) {
+  tab.click("Boards")
+  tab.click(sample)
+}
+
+pub fn open_file(tab: BrowserTab, text: Str) {
+  tab.add_file("board.json", "application/json", text.bytes)
+  tab.click("Boards")
+  tab.type(css("input[type=file]"), "board.json")
+}

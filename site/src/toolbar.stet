@@ -1,5 +1,6 @@
 // The bar along the top of the page.
 import icons { Icon }
+import ./boards_menu { BoardsMenu }
 import ./name_field { NameField }
 import ./settings { Settings }
 import ./workspace
@@ -18,6 +19,7 @@ pub view Toolbar() {
       <button class="ghost" aria-label="Add an era" on.click={add_era()}>
         <Icon name={icons.plus}/><span class="wide-only">"Add an era"</span>
       </button>
+      <BoardsMenu/>
       <button
         class="ghost icon"
         aria-label="Undo"

@@ -21,6 +21,7 @@ var history = undo.History<DesignFile>.new(max_steps: 200)
 pub var previous: Design? = none
 
 pub live design = checked(@store.value)
+pub live is_saved_board_unreadable = @store.is_unreadable
 pub live can_undo = @history.can_undo()
 pub live can_redo = @history.can_redo()
 
@@ -51,6 +52,12 @@ pub fn make(change: Edit) -> ignorable Bool {
   }
 
   true
+}
+
+// Another board takes this one's place, as a step that can be undone.
+pub fn replace_with(other: Design) {
+  forget_previous()
+  @history.record(@store.change(file => replace(edit file, DesignFile.of(other))))
 }
 
 pub fn forget_previous() { @previous = none }

@@ -1,0 +1,58 @@
+import test_tabs { css, open_tab }
+import ./helpers { column, enter, open_file, start_from, turns_on }
+
+with test_tabs
+
+test "a downloaded board opens in another browser, and plays the same" {
+  tab = open_tab("/")
+  tab.click("Edit Pottery")
+  enter(tab, "Cost", "9")
+  tab.click("Boards")
+  tab.click("Download this board")
+  file = tab.downloads()[0]
+  expect file.name == "Five Ages.json"
+  other = open_tab("/", browser: "laptop")
+  open_file(other, file.text())
+  expect turns_on(other, "Pottery").starts_with("2 ")
+  expect other.texts(css(".arrival b")) == tab.texts(css(".arrival b"))
+}
+
+test "a file that isn't a board is refused, and nothing changes" {
+  tab = open_tab("/")
+  open_file(tab, `{"title": "Half a board"}`)
+  expect tab.has_text(css(".toast"), "That file isn't a board.") and tab.is_disabled("Undo")
+}
+
+test "starting over closes the open card and can be undone" {
+  tab = open_tab("/")
+  tab.click("Edit Pottery")
+  tab.type("Turn", "5")
+  start_from(tab, "The Far Shore, with a locked era")
+
+  // It opens at 14, and there are 5, 3 and 4 cards before it.
+  expect tab.texts(css(".trouble.locked")) == ["2 discoveries missing"]
+  expect tab.count(css(".inspector")) == 0 and tab.value("Turn") == "60"
+  tab.click("Undo")
+  expect column(tab, "Ancient").size == 6
+}
+
+test "an empty board says what to do, and its first card is played" {
+  tab = open_tab("/")
+  start_from(tab, "An empty board")
+  expect tab.is_visible("There's nothing to research yet. Add a technology to an era.")
+  tab.click("Add a technology to First era")
+  expect turns_on(tab, "New technology") == "4 4 4 4"
+  tab.click("Close card")
+  expect tab.is_visible("Thrifty has nothing to research for the last 56 turns")
+}
+
+test "when the browser can't save, the work can still be downloaded" {
+  tab = open_tab("/")
+  tab.set_storage_full(true)
+  enter(tab, "Campaign title", "Unsaved")
+  enter(tab, "Name of era 1", "Dawn")
+  tab.click("Boards")
+  tab.click("Download this board")
+  file = tab.downloads()[0]
+  expect file.name == "Unsaved.json" and file.text().contains("Dawn")
+}
