@@ -1,5 +1,5 @@
 .lane { display: contents }
-.player { color: var(--player) }
+.player { color: var(--player); font-weight: 700; text-align: start; text-decoration: underline dotted; text-underline-offset: 0.25em }
 
 .track { position: relative; height: 2.125rem }
 .track > * { position: absolute; box-sizing: border-box }

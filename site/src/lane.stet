@@ -10,12 +10,12 @@ import ./workspace
 
 pub fn percent(turn: Int, turns: Int) -> F64 { F64(turn) * 100.0 / F64(turns) }
 
-pub view Lane(run: Run) {
+pub view Lane(run: Run, on.open_ledger) {
   live turns = run.game.turns.size
   live waits = outcome.report.long_waits.filter(wait => wait.player == run.player)
 
   <div class="lane" data-player={run.player.name}>
-    <b class="player" data-tip={run.player.habit}>{run.player.label}</b>
+    <button class="plain player" aria-label="{run.player.label}'s ledger" data-tip="Open the ledger" on.click={on.open_ledger()}>{run.player.label}</button>
     <div class="track">
       for span in pace.spans(run.game) if span.from < span.to { <EraSpan run={run} span={span}/> }
       for wait in @waits key wait.from {

@@ -1,12 +1,15 @@
 // The campaign from left to right, with a lane for each player and the controls to play it.
 import icons { Icon }
 import ./lane { Lane, percent }
+import ./ledger { Ledger }
 import ./outcome
 import ./playback
 import ./rules/pace
+import ./rules/players { Player }
 import ./workspace
 
 pub view Timeline() {
+  var ledger_of: Player? = none
   live turns = workspace.design.turns
 
   <section class="timeline" aria-label="Timeline">
@@ -33,6 +36,7 @@ pub view Timeline() {
       />
     </div>
     <p class="clock">"Turn " <b>"{playback.turn}"</b> " of {@turns}"</p>
-    for run in outcome.report.runs { <Lane run={run}/> }
+    for run in outcome.report.runs { <Lane run={run} on.open_ledger={@ledger_of = run.player}/> }
+    if @ledger_of is some(player) { <Ledger first={player} on.close={@ledger_of = none}/> }
   </section>
 }
