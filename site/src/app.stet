@@ -1,8 +1,11 @@
 // A board on which a designer sorts a strategy game's technologies into eras, and sees how
 // simulated players get through them.
+import widgets/shortcuts
 import widgets/toasts
 import widgets/tooltips
 import ./board { Board }
+import ./commands
+import ./help { Help }
 import ./impact { Impact }
 import ./inspector { Inspector }
 import ./overview { Overview }
@@ -11,7 +14,12 @@ import ./timeline { Timeline }
 import ./toolbar { Toolbar }
 
 view Page() {
-  <main class="app">
+  var keys = shortcuts.Listener()
+
+  <main
+    class="app"
+    on.keydown={if @keys.press(event, commands.all) is some(action) { commands.run(action) }}
+  >
     <Toolbar/>
     <Board/>
     <Impact/>
@@ -23,6 +31,7 @@ view Page() {
         <Overview/>
       }
     </aside>
+    <Help/>
     <toasts.ToastList/>
     <tooltips.Tooltips/>
   </main>

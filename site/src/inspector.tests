@@ -55,7 +55,6 @@ test "only prerequisites that keep the rules are offered" {
 
   // Thrifty takes Pottery on turn 3, The Wheel on 7 and Sailing on 11, which leaves 3 points.
   expect turns_on(tab, "Mining").starts_with("14 ")
-  tab.press("escape")
   tab.click(css(".chip-remove"))
   expect turns_on(tab, "Mining").starts_with("7 ")
 }

@@ -15,7 +15,14 @@ pub view Lane(run: Run, on.open_ledger) {
   live waits = outcome.report.long_waits.filter(wait => wait.player == run.player)
 
   <div class="lane" data-player={run.player.name}>
-    <button class="plain player" aria-label="{run.player.label}'s ledger" data-tip="Open the ledger" on.click={on.open_ledger()}>{run.player.label}</button>
+    <button
+      class="plain player"
+      aria-label="{run.player.label}'s ledger"
+      data-tip="Open the ledger"
+      on.click={on.open_ledger()}
+    >
+      {run.player.label}
+    </button>
     <div class="track">
       for span in pace.spans(run.game) if span.from < span.to { <EraSpan run={run} span={span}/> }
       for wait in @waits key wait.from {

@@ -36,7 +36,9 @@ pub view Timeline() {
       />
     </div>
     <p class="clock">"Turn " <b>"{playback.turn}"</b> " of {@turns}"</p>
-    for run in outcome.report.runs { <Lane run={run} on.open_ledger={@ledger_of = run.player}/> }
+    for run in outcome.report.runs {
+      <Lane run={run} on.open_ledger={@ledger_of = run.player}/>
+    }
     if @ledger_of is some(player) { <Ledger first={player} on.close={@ledger_of = none}/> }
   </section>
 }

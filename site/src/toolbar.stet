@@ -1,6 +1,7 @@
 // The bar along the top of the page.
 import icons { Icon }
 import ./boards_menu { BoardsMenu }
+import ./help
 import ./name_field { NameField }
 import ./settings { Settings }
 import ./workspace
@@ -37,6 +38,14 @@ pub view Toolbar() {
         on.click={workspace.step_forward()}
       >
         <Icon name={icons.redo_2}/>
+      </button>
+      <button
+        class="ghost icon"
+        aria-label="How it works"
+        data-tip="How it works"
+        on.click={help.open()}
+      >
+        <Icon name={icons.circle_question_mark}/>
       </button>
     </div>
   </header>

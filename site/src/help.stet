@@ -1,0 +1,42 @@
+// The rules of the simulation, as the designer needs to know them.
+import widgets/dialog
+import widgets/shortcuts
+import ./commands
+
+var is_open = false
+
+pub fn open() { @is_open = true }
+
+pub view Help() {
+  if @is_open {
+    <dialog.Dialog class="help" aria-label="How it works" on.close={@is_open = false}>
+      <h2 tabindex="-1" autofocus>"How it works"</h2>
+      <ul>
+        <li>
+          <b>"A turn. "</b>
+          "Each player collects its income, and then buys the card that it wants if it has the points. It buys one at most, and keeps the change. A bonus is paid from the next turn on."
+        </li>
+        <li>
+          <b>"Eras. "</b>
+          "An era opens when a player has made enough discoveries, counting all the earlier eras. It's skipped if the player opens the next one before buying any of its cards."
+        </li>
+        <li>
+          <b>"Moving a card. "</b>
+          "A card is never in an earlier era than its prerequisites, so whatever is in the way comes along. To move one by the keys, press Space on its handle, and then the arrows."
+        </li>
+        <li>
+          <b>"The numbers. "</b>
+          "They're the turns on which Thrifty, Rusher, Investor and Beeliner got the card. An hourglass marks a long wait, and a small figure says how far your last change moved the turn."
+        </li>
+        <li>
+          <b>"Ties. "</b>
+          "Nothing is random. Between two equal cards, a player takes the one in the earlier era, and then the higher one."
+        </li>
+      </ul>
+      <shortcuts.Sheet commands={commands.all}/>
+      <footer>
+        <button class="primary" on.click={@is_open = false}>"Back to the board"</button>
+      </footer>
+    </dialog.Dialog>
+  }
+}
