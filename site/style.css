@@ -65,3 +65,23 @@ input.heading {
 }
 
 input.heading:hover, input.heading:focus { border-color: var(--input); background: var(--card) }
+
+/* In a small window the parts are stacked, and an open card rises over the bottom of the page. */
+@media (width < 56rem), (height < 34rem) {
+  .app {
+    grid-template: "toolbar" auto "board" auto "impact" auto "timeline" auto "side" 1fr / minmax(0, 1fr);
+    height: auto;
+    min-height: 100dvh;
+  }
+
+  .panel { border-inline-start: 0 }
+
+  .panel:has(.inspector) {
+    position: sticky;
+    z-index: 5;
+    bottom: 0;
+    max-height: 55dvh;
+    border-radius: 0.75rem 0.75rem 0 0;
+    box-shadow: 0 -0.25rem 1.5rem #00000033;
+  }
+}

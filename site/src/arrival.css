@@ -29,7 +29,7 @@ small { color: inherit; font-size: 0.625rem }
 
 .hourglass {
   position: absolute;
-  inset: -0.4375rem -0.1875rem auto auto;
+  inset: auto -0.1875rem -0.375rem auto;
   display: flex;
   padding: 0.125rem;
   border-radius: 50%;

@@ -1,4 +1,4 @@
-.scroller { grid-area: board; overflow: auto }
+.scroller { grid-area: board; overflow: auto; box-shadow: inset 0 1px var(--border) }
 
 /* rules/wiring.stet counts on a card taking nine tenths of its row, and on the eras' 8% padding. */
 .board {
@@ -23,9 +23,10 @@
 
 .era.locked {
   background: linear-gradient(var(--destructive-fill) 0.25rem, transparent 0),
-    repeating-linear-gradient(135deg, var(--destructive-soft) 0 0.5rem, var(--background) 0 1rem);
+    repeating-linear-gradient(135deg, color-mix(in oklab, var(--destructive-soft) 60%, var(--background)) 0 0.5rem, var(--background) 0 1rem);
 }
 
-.cards { flex: 1; gap: var(--card-gap); align-content: start; min-height: var(--card-height) }
+.cards { gap: var(--card-gap); min-height: var(--card-height) }
+.cards:not(:has(:global(li))) { border: 1px dashed var(--input); border-radius: 0.5rem }
 
 .add { margin-top: 0.5rem; color: var(--muted-foreground) }

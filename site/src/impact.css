@@ -20,3 +20,8 @@ button { flex: none }
 
 .preview { background: var(--foreground) }
 .preview p { color: var(--background) }
+
+/* Here the line is below all of the board, so it can grow without moving any card. */
+@media (width < 56rem) {
+  .impact { height: auto; min-height: 2.25rem; padding-block: 0.375rem }
+}

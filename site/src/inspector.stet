@@ -131,7 +131,7 @@ view Fate(run: Run, tech: Tech) {
         if tech.bonus > 0 {
           earned = tech.bonus * (run.game.turns.size - turn)
           <small class.success={earned >= tech.cost}>
-            "Earns back {earned.with_commas()} of {tech.cost.with_commas()}"
+            "Its bonus earns {earned.with_commas()} by the end"
           </small>
         }
       } else {

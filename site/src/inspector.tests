@@ -38,8 +38,11 @@ test "the panel says when each player gets a card, and what it earns" {
   tab.click("Edit Banking")
 
   // 14 a turn is paid for the 20, 37 and 40 turns that are left of 90.
-  expect tab.texts(css(".fates small"))
-    == ["Earns back 280 of 190", "Earns back 518 of 190", "Earns back 560 of 190"]
+  expect tab.texts(css(".fates small")) == [
+    "Its bonus earns 280 by the end",
+    "Its bonus earns 518 by the end",
+    "Its bonus earns 560 by the end",
+  ]
   expect tab.texts(css(".fates .turn")) == ["Turn 70", "Turn 53", "Turn 50", "Never"]
   expect tab.is_visible("Leads to Factories.")
 }

@@ -55,3 +55,8 @@
 .standing small { color: var(--muted-foreground); font-size: 0.6875rem }
 
 mark { margin-inline-end: 0.25rem; padding: 0 0.1875rem; border-radius: 0.1875rem; background: var(--foreground); color: var(--background) }
+
+@media (width < 40rem) {
+  .track { grid-column: 1 / -1 }
+  .standing { text-align: end }
+}

@@ -61,7 +61,6 @@ pub view Ledger(first: Player, on.close) {
         table={@table}
         label="{@player.label}'s ledger"
         empty="{@player.label} discovered nothing."
-        cards={false}
         style.height="55dvh"
       />
     </tabs.Panel>

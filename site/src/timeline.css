@@ -19,3 +19,9 @@
 
 .clock { margin: 0; color: var(--muted-foreground); font-variant-numeric: tabular-nums; white-space: nowrap }
 .clock b { color: var(--foreground) }
+
+@media (width < 40rem) {
+  .timeline { grid-template-columns: 5.25rem minmax(0, 1fr); grid-auto-flow: dense }
+  .axis { grid-column: 1 / -1; margin-bottom: 0.25rem }
+  .clock { text-align: end }
+}

@@ -2,7 +2,7 @@
   "title": "The Far Shore",
   "income": 8,
   "turns": 60,
-  "long_wait": 8,
+  "long_wait": 10,
   "goal": 14,
   "eras": [
     {"name": "Landfall", "opens_at": 0},

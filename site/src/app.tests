@@ -1,0 +1,31 @@
+import test_tabs { css, open_tab, wait }
+import ./helpers { card, column, open_board, start_from }
+
+with test_tabs
+
+test "the page fits a phone, and an open card comes into sight" {
+  tab = open_tab("/")
+  tab.resize(360, 740)
+  expect not tab.overflows_horizontally(css("html"))
+  tab.click("Edit Pottery")
+  cost = tab.bounding_box("Cost")
+  expect 0.0 < cost.y and cost.y + cost.height < 740.0
+  expect not tab.overflows_horizontally(css("html"))
+}
+
+test "a card can be dropped anywhere in an era, even an empty one" {
+  tab = open_board()
+  start_from(tab, "The Far Shore, with a locked era")
+  tab.click("Add an era")
+  tab.point_at(card("Warp Gate"), 60.0, 30.0)
+  tab.pointer_down()
+  tab.point_at(css(".era[aria-label='Era 5']"), 100.0, 480.0)
+  wait(500ms)
+  tab.pointer_up()
+  expect column(tab, "Era 5") == ["Warp Gate"]
+}
+
+test "clicking and typing at random breaks nothing" {
+  set_time_limit(120s)
+  open_tab("/").run_random_steps(60)
+}
