@@ -1,5 +1,7 @@
 import test_tabs { css, open_tab, wait }
-import ./helpers { card, column, open_board, start_from }
+import ./helpers {
+  card, column, enter, hold_over, largest_board, open_board, open_file, start_from, turns_on,
+}
 
 with test_tabs
 
@@ -28,4 +30,21 @@ test "a card can be dropped anywhere in an era, even an empty one" {
 test "clicking and typing at random breaks nothing" {
   set_time_limit(120s)
   open_tab("/").run_random_steps(60)
+}
+
+test "the largest board can be opened, edited, dragged and played" {
+  set_time_limit(120s)
+  tab = open_board()
+  open_file(tab, largest_board())
+  expect tab.count(css(".tech")) == 200
+  tab.click("Edit Tech 1")
+  expect tab.value("Cost") == "10"
+  enter(tab, "Cost", "8")
+  expect turns_on(tab, "Tech 1").starts_with("1 ")
+  hold_over(tab, "Tech 18", "Tech 2")
+  expect tab.has_text(css(".impact"), "With Tech 18 in Era 1")
+  tab.pointer_up()
+  expect column(tab, "Era 1").has("Tech 18")
+  tab.type("Turn", "1")
+  expect turns_on(tab, "Tech 1").starts_with("1 ") and turns_on(tab, "Tech 2").starts_with("· ")
 }

@@ -27,7 +27,7 @@ pub view Card(tech: Tech) {
     if @bound_for is some(era) { <span class="bound">"Comes along to {era}"</span> }
     <div class="title">
       <button class="plain name" aria-label="Edit {tech.name}">{tech.name}</button>
-      if outcome.report.design.goal_card()?.id == tech.id {
+      if outcome.goal == tech.id {
         <span
           class="goal"
           role="img"

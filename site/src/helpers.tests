@@ -1,5 +1,8 @@
 // Ways to read the page back.
 import test_tabs { BrowserTab, css, open_tab, wait }
+import ./rules/design { Design }
+import ./rules/design_file
+import ./rules/tree { Era, Tree, max_eras, max_techs }
 
 // The names on the cards of an era, from the top down.
 pub fn column(tab: BrowserTab, era: Str) -> List<Text> {
@@ -49,4 +52,21 @@ pub fn open_file(tab: BrowserTab, text: Str) {
   tab.add_file("board.json", "application/json", text.bytes)
   tab.click("Boards")
   tab.type(css("input[type=file]"), "board.json")
+}
+
+// A board at every limit: 200 cards with three prerequisites each, in 12 eras, for 500 turns.
+pub fn largest_board() -> Text {
+  var tree = Tree("Era 1")
+  for era in 1..max_eras {
+    tree.add_era(Era { name: "Era {era + 1}", opens_at: era * 11 })
+  }
+
+  for id in 0..max_techs {
+    tree.add_tech(id, "Tech {id}", id * max_eras / max_techs, 10 + id * id / 8, id % 7 * id / 40)
+    for back in [3, 11, 17] {
+      if id >= back { tree.link(id, id - back) }
+    }
+  }
+
+  design_file.write(Design { title: "Largest", income: 8, turns: 500, long_wait: 8, tree })
 }

@@ -13,7 +13,7 @@ import ./workspace
 
 pub view Inspector(tech: Tech) {
   live tree = workspace.design.tree
-  live is_goal = workspace.design.goal_card()?.id == tech.id
+  live is_goal = outcome.goal == tech.id
 
   fn remove() {
     name = copy tech.name

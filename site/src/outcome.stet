@@ -20,17 +20,16 @@ pub live cards = sortable.board(
 pub live is_preview = @trial is not none
 
 live trial = if @cards.planned is some(move) { try_out(workspace.design, move) } else { none }
-live settled = Report.of(workspace.design)
-live previous = workspace.previous.map(design => Report.of(design))
 
-pub live report = @trial else @settled
+pub live report = @trial else workspace.report
+pub live goal = @report.design.goal_card()?.id
 
 // This sets a drag against the board as it stands, and otherwise the last edit against the board
 // before it.
 pub live comparison: Comparison? = if @trial is some(after) {
-  Comparison { before: @settled, after }
+  Comparison { before: workspace.report, after }
 } else {
-  @previous.map(before => Comparison { before, after: @settled })
+  workspace.previous.map(before => Comparison { before, after: workspace.report })
 }
 
 // The era that dropping the held card would take this other one to, if it would move it.

@@ -5,6 +5,7 @@ import widgets/toasts
 import ./rules/design { Design }
 import ./rules/design_file { DesignFile }
 import ./rules/edits { Edit }
+import ./rules/report { Report }
 import ./samples/samples { Sample }
 
 // Undo would erase what another tab has done, so a change from there ends the history.
@@ -17,10 +18,11 @@ live store = storage.slot(
 
 var history = undo.History<DesignFile>.new(max_steps: 200)
 
-// The design as it was before the last edit, for showing what that edit did.
-pub var previous: Design? = none
+// The report from before the last edit, for showing what that edit did.
+pub var previous: Report? = none
 
 pub live design = checked(@store.value)
+pub live report = Report.of(@design)
 pub live is_saved_board_unreadable = @store.is_unreadable
 pub live can_undo = @history.can_undo()
 pub live can_redo = @history.can_redo()
@@ -37,6 +39,7 @@ fn checked(file: DesignFile) -> Design {
 
 // Makes an edit as one step of the history. If it's refused, the designer is told why.
 pub fn make(change: Edit) -> ignorable Bool {
+  old_report = copy @report
   (before, after) = @store.change(file => {
     was = copy file
     file = DesignFile.of(edits.apply(checked(file), change))
@@ -47,7 +50,7 @@ pub fn make(change: Edit) -> ignorable Bool {
   }
 
   if after != before {
-    @previous = checked(before)
+    @previous = old_report
     @history.record(before)
   }
 

@@ -12,66 +12,81 @@ pub table Player | label: Str | habit: Str {
 
 pub data Run { key player: Player, game: Game }
 
-// A card, with those of its lineage that are still to be discovered.
-data Route { target: Tech, steps: List<Tech> }
+// The way to an undiscovered card. `cost` and `bonus` add up the card and all that it still needs.
+data Route { id: Id, era: Size, cost: Int, bonus: Int }
 
-fn Route.cost(self) -> Int { @steps.sum(tech => tech.cost) }
-
-fn Route.bonus(self) -> Int { @steps.sum(tech => tech.bonus) }
+type Lineages = Map<Id, Set<Id>>
 
 // Plays the whole campaign once for each player.
 pub fn play_all(design: Design) -> List<Run> {
-  cards = design.tree.cards()
-  routes = cards.map(target => {
-    lineage = Set.of(design.tree.lineage(target.id))
-    Route { target, steps: cards.filter(tech => lineage.has(tech.id)) }
+  tree = design.tree
+  lineages = Map.of(tree.techs.keys(), id => (id, Set.of(tree.lineage(id))))
+  routes = tree.cards().map(tech => {
+    steps = tree.lineage(tech.id)
+    Route {
+      id: tech.id,
+      era: tech.era,
+      cost: steps.sum(id => tree.techs[id].cost),
+      bonus: steps.sum(id => tree.techs[id].bonus),
+    }
   })
 
-  Player.all.map(player => Run { player, game: play(design, player, routes) })
+  Player.all.map(player => Run { player, game: play(design, player, routes, lineages) })
 }
 
 // A player makes up its mind after each discovery, and saves until it can pay.
-fn play(design: Design, player: Player, take routes: List<Route>) -> Game {
+fn play(design: Design, player: Player, take routes: List<Route>, lineages: Lineages) -> Game {
   goal = design.goal_card()?.id
   var game = Game(design.tree, design.income)
-  var aim = choose(player, game, routes, goal)
+  var aim = choose(player, game, routes, lineages, goal)
   for _ in 0..design.turns {
     game.take_turn(aim)
     if aim is some(id) and game.has(id) {
-      routes.retain(route => route.target.id != id)
-      for edit route in routes { route.steps.retain(tech => tech.id != id) }
-      aim = choose(player, game, routes, goal)
+      shorten(edit routes, design.tree.techs[id], lineages)
+      aim = choose(player, game, routes, lineages, goal)
     }
   }
 
   game
 }
 
-// The routes and their steps are in the board's order, so a tie goes to the card that comes first.
-fn choose(player: Player, game: Game, routes: [Route], goal: Id?) -> Id? {
-  open = routes.filter(route => game.is_open(route.target.era))
-  cheapest = try open.min_by(route => route.cost())
-  route = match player {
-    :thrifty => cheapest
-    :rusher => try open.min_by(route => (-route.target.era, route.cost()))
-    :investor => best_return(open, cheapest)
-    :beeliner => routes.first_where(route => route.target.id == goal) else cheapest
+// Takes a discovery off every route that it was on.
+fn shorten(edit routes: List<Route>, found: Tech, lineages: Lineages) {
+  routes.retain(route => route.id != found.id)
+  for edit route in routes {
+    if lineages[route.id].has(found.id) {
+      route.cost -= found.cost
+      route.bonus -= found.bonus
+    }
   }
-
-  next_step(game, route) else next_step(game, cheapest)
 }
 
-fn next_step(game: Game, route: Route) -> Id? {
-  route.steps.filter(tech => game.can_research(tech.id)).min_by(tech => tech.cost)?.id
+// A player picks a target, and then the cheapest card on offer that leads there. With no target, or
+// no way to make for it yet, it picks the cheapest of all. The routes are in the board's order, so
+// a tie goes to the card that comes first.
+fn choose(player: Player, game: Game, routes: [Route], lineages: Lineages, goal: Id?) -> Id? {
+  open = routes.filter(route => game.is_open(route.era))
+  target = match player {
+    :thrifty => none
+    :rusher => open.min_by(route => (-route.era, route.cost))?.id
+    :investor => best_return(open)?.id
+    :beeliner => goal
+  }
+
+  // A route that costs only what its own card does has nothing else left on it.
+  on_offer = open.filter(route => route.cost == game.tree.techs[route.id].cost)
+  on_the_way = on_offer.filter(route => target is some(end) and lineages[end].has(route.id))
+  choices = if on_the_way.is_empty() { on_offer } else { on_the_way }
+  choices.min_by(route => route.cost)?.id
 }
 
 // The route with the most bonus for its cost, or of two that are as good, the cheaper. The ratios
 // are compared by cross-multiplying, so nothing is rounded.
-fn best_return(routes: [Route], first: Route) -> Route {
-  var best = first
+fn best_return(routes: [Route]) -> Route? {
+  var best = try routes.first()
   for route in routes {
-    lead = route.bonus() * best.cost() - best.bonus() * route.cost()
-    if lead > 0 or (lead == 0 and route.cost() < best.cost()) { best = route }
+    lead = route.bonus * best.cost - best.bonus * route.cost
+    if lead > 0 or (lead == 0 and route.cost < best.cost) { best = route }
   }
 
   best
