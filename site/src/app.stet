@@ -1,5 +1,6 @@
 // A board on which a designer sorts a strategy game's technologies into eras, and sees how
 // simulated players get through them.
+import widgets/dialog
 import widgets/shortcuts
 import widgets/toasts
 import widgets/tooltips
@@ -32,6 +33,7 @@ view Page() {
       }
     </aside>
     <Help/>
+    <dialog.ConfirmDialog/>
     <toasts.ToastList/>
     <tooltips.Tooltips/>
   </main>

@@ -2,11 +2,12 @@
 import browser
 import icons { Icon }
 import uploads
+import widgets/dialog
 import widgets/menus
 import widgets/toasts
 import ./playback
 import ./rules/design { Design }
-import ./rules/design_file
+import ./rules/design_file { DesignFile }
 import ./samples/samples { Sample }
 import ./selection
 import ./workspace
@@ -52,10 +53,28 @@ fn refuse(why: Str) {
   toasts.show("That file isn't a board. {why}", kind: :error, duration: 12s)
 }
 
-fn switch_to(design: Design) {
+// Undo doesn't outlast a reload, so a designer's own work isn't replaced without asking.
+action switch_to(design: Design) {
+  queue if running
+
   menus.close_popover()
+  if has_own_work() {
+    is_sure = await dialog.confirm(
+      "Replace {workspace.design.title} with {design.title}?",
+      detail: "Undo can bring it back until you leave this page. To keep it, download it first.",
+      accept: "Replace",
+      is_destructive: true,
+    )
+
+    if not is_sure { return }
+  }
+
   selection.clear()
   workspace.replace_with(design)
   playback.go_to(design.turns)
-  toasts.show("Opened {design.title}. Undo brings back the board that you had.")
+}
+
+fn has_own_work() -> Bool {
+  current = DesignFile.of(workspace.design)
+  not Sample.all.any(sample => DesignFile.of(sample.design()) == current)
 }

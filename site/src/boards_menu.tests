@@ -56,3 +56,15 @@ test "when the browser can't save, the work can still be downloaded" {
   file = tab.downloads()[0]
   expect file.name == "Unsaved.json" and file.text().contains("Dawn")
 }
+
+test "a board with work in it is replaced only after asking" {
+  tab = open_tab("/")
+  enter(tab, "Campaign title", "Mine")
+  start_from(tab, "An empty board")
+  expect tab.is_visible("Replace Mine with Untitled campaign?")
+  tab.click("Cancel")
+  expect tab.value("Campaign title") == "Mine"
+  start_from(tab, "An empty board")
+  tab.click("Replace")
+  expect tab.count(css(".tech")) == 0
+}
