@@ -44,6 +44,7 @@
 .panel {
   grid-area: side;
   overflow-y: auto;
+  outline: none;
   padding: 0.75rem 1rem 1rem;
   border-block-start: 1px solid var(--border);
   border-inline-start: 1px solid var(--border);

@@ -25,7 +25,7 @@ view Page() {
     <Board/>
     <Impact/>
     <Timeline/>
-    <aside class="panel" tabindex="-1">
+    <aside id="panel" class="panel" aria-label="Details" tabindex="-1">
       if selection.tech is some(tech) {
         <Inspector key={tech.id} tech={tech}/>
       } else {

@@ -19,6 +19,14 @@ fn stage_of(run: Run, tech: Tech, now: Int) -> Stage {
   if standing.saving_for?.id == tech.id { :saving(standing.points) } else { :not_yet }
 }
 
+table describe(shift: Shift) -> Text {
+  :same          => ""
+  :sooner(turns) => ", {words.turns(turns)} sooner than before"
+  :later(turns)  => ", {words.turns(turns)} later than before"
+  :gained        => ", and didn't before"
+  :lost          => ", but did before"
+}
+
 pub view Arrival(run: Run, tech: Tech) {
   live stage = stage_of(run, tech, playback.turn)
   live wait = if @stage is :found(_) { outcome.report.wait_for(run.player, tech.id) } else { none }
@@ -38,15 +46,17 @@ pub view Arrival(run: Run, tech: Tech) {
     :missed => "never got it"
   }
 
+  live label = "{run.player.label} {@story}{describe(@shift)}"
+
   <span
     class="arrival"
     class.found={@stage is :found(_)}
     class.fresh={@stage == :found(playback.turn) and not playback.is_at_end}
     class.waited={@wait is not none}
     data-player={run.player.name}
-    data-tip="{run.player.label} {@story}"
+    data-tip={@label}
     role="img"
-    aria-label="{run.player.label} {@story}"
+    aria-label={@label}
   >
     if @stage is :saving(points) {
       <span class="savings" style.width="{points * 100 / tech.cost}%"></span>

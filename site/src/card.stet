@@ -26,7 +26,9 @@ pub view Card(tech: Tech) {
   >
     if @bound_for is some(era) { <span class="bound">"Comes along to {era}"</span> }
     <div class="title">
-      <button class="plain name" aria-label="Edit {tech.name}">{tech.name}</button>
+      <button id="card-{tech.id}" class="plain name" aria-label="Edit {tech.name}">
+        {tech.name}
+      </button>
       if outcome.goal == tech.id {
         <span
           class="goal"

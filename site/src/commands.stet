@@ -20,7 +20,7 @@ pub fn run(action: Action) {
     :undo => workspace.step_back()
     :redo => workspace.step_forward()
     :play => playback.toggle()
-    :close_card => selection.clear()
+    :close_card => selection.close()
     :help => help.open()
   }
 }

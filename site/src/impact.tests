@@ -1,4 +1,4 @@
-import test_tabs { BrowserTab, css, open_tab }
+import test_tabs { BrowserTab, css, open_tab, role }
 import ./helpers { column, enter, hold_over, open_board, turns_on }
 
 with test_tabs
@@ -47,6 +47,7 @@ test "an edit's shifts are shown on the cards and the lanes, until they're hidde
   expect tab.texts(css("[data-name=Mining] .shift")) == ["−1", "−1"]
   expect tab.texts(css("[data-name=Sailing] .shift")) == ["new"]
   expect tab.texts(css(".lane[data-player=thrifty] mark")) == ["−1"]
+  expect tab.is_visible(role(:img, "Thrifty got it on turn 6, 1 turn sooner than before"))
   tab.click("Hide changes")
   expect tab.count(css(".shift, mark")) == 0
 }

@@ -30,7 +30,7 @@ pub view Inspector(tech: Tech) {
         current={tech.name}
         on.rename={workspace.make(:rename_tech(tech.id, value))}
       />
-      <button class="ghost icon" aria-label="Close card" on.click={selection.clear()}>
+      <button class="ghost icon" aria-label="Close card" on.click={selection.close()}>
         <Icon name={icons.x}/>
       </button>
     </header>

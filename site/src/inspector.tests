@@ -97,3 +97,12 @@ test "the Beeliner heads for the starred card" {
   expect turns_on(tab, "Sailing").ends_with(" 5")
   expect tab.texts(css(".tech:has(.goal) .name")) == ["Sailing"]
 }
+
+test "the focus goes to the panel with a card, and comes back when it's closed" {
+  tab = open_tab("/")
+  tab.press_in("Edit Writing", "enter")
+  tab.press("tab")
+  expect tab.is_focused("Name")
+  tab.press("escape")
+  expect tab.is_focused("Edit Writing")
+}

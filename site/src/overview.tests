@@ -1,4 +1,4 @@
-import test_tabs { BrowserTab, css, open_tab, role }
+import test_tabs { BrowserTab, css, open_tab, role, wait }
 import ./helpers { enter }
 
 with test_tabs
@@ -52,4 +52,13 @@ test "a finding opens its card, and closing the card brings the findings back" {
   expect tab.value("Name") == "Steel" and tab.is_visible("Turn 50, after a wait of 17")
   tab.click("Close card")
   expect tab.is_visible("What the players found")
+}
+
+test "a finding's card is scrolled into sight" {
+  tab = open_tab("/")
+  tab.resize(1000, 760)
+  tab.click(role(:button, "Railways"))
+  wait(1s)
+  name = tab.bounding_box("Edit Railways")
+  expect name.x + name.width < tab.bounding_box(css("#panel")).x
 }

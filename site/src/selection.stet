@@ -12,7 +12,18 @@ pub live tech: Tech? = if @chosen is some(id) { workspace.design.tree.techs.get(
 pub live in_focus: Id? = @pointed_at else @chosen
 pub live family = Family.of(workspace.design.tree, @in_focus)
 
-pub fn select(id: Id) { @chosen = id }
+// Opens a card, and brings it into sight if it was picked from the findings or the timeline.
+pub fn select(id: Id) {
+  (@chosen, @pointed_at) = (id, none)
+  Window.scroll_into_view("card-{id}")
+  Window.focus("panel")
+}
+
+// Closes the card, and gives the focus back to it.
+pub fn close() {
+  if @chosen is some(id) { Window.focus("card-{id}") }
+  clear()
+}
 
 pub fn clear() { @chosen = none }
 
