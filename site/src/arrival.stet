@@ -1,6 +1,5 @@
 // A player's chip on a card, which shows the turn of its discovery once that turn has come.
 import icons { Icon }
-import ./impact
 import ./outcome
 import ./playback
 import ./rules/comparison { Shift }
@@ -8,7 +7,6 @@ import ./rules/pace
 import ./rules/players { Run }
 import ./rules/tree { Tech }
 import ./words
-import ./workspace
 
 type Stage = found(turn: Int) | saving(points: Int) | not_yet | missed
 
@@ -68,7 +66,7 @@ pub view Arrival(run: Run, tech: Tech) {
       :not_yet => <b>"·"</b>
       :missed => <b>"–"</b>
     }
-    if @shift != :same { <small class="shift">{impact.sign(@shift)}</small> }
+    if @shift != :same { <small class="shift">{words.sign(@shift)}</small> }
     if @wait is not none {
       <span class="hourglass"><Icon name={icons.hourglass}/></span>
     }

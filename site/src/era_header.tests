@@ -1,5 +1,5 @@
 import test_tabs { BrowserTab, css, open_tab }
-import ./helpers { column, enter, turns_on }
+import ./helpers { column, enter }
 
 with test_tabs
 
@@ -40,15 +40,4 @@ test "a thirteenth era is refused, and the only era can't be removed" {
   expect tab.is_visible("A board holds at most 12 eras.")
   for _ in 0..11 { tab.click(css(".era:last-of-type .remove")) }
   expect column(tab, "Ancient").size == 25 and tab.count(css(".remove")) == 0
-}
-
-test "the campaign's income, length and patience change what the cards show" {
-  tab = open_tab("/")
-  tab.click("Campaign settings")
-  enter(tab, "Starting income", "3")
-  expect turns_on(tab, "Pottery").starts_with("5 5 5 ")
-  enter(tab, "Length in turns", "5")
-  expect turns_on(tab, "Pottery") == "5 5 5 –" and tab.count(css(".waited")) == 0
-  enter(tab, "A long wait", "5")
-  expect tab.count(css("[data-name=Pottery] .waited")) == 3
 }

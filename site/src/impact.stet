@@ -1,6 +1,6 @@
 // The line under the board, which says what a drag would do or what the last edit did.
 import ./outcome
-import ./rules/comparison { Comparison, Shift, Tally }
+import ./rules/comparison { Comparison, Tally }
 import ./words
 import ./workspace
 
@@ -52,15 +52,6 @@ fn effect(tally: Tally) -> Text {
   }
 
   if parts.is_empty() { "every discovery keeps its turn." } else { "{words.listed(parts)}." }
-}
-
-// A shift as it's written beside a turn.
-pub table sign(shift: Shift) -> Text {
-  :same          => ""
-  :sooner(turns) => "−{turns}"
-  :later(turns)  => "+{turns}"
-  :gained        => "new"
-  :lost          => "lost"
 }
 
 expect effect(Tally { later: 1, lost: 2 }) == "1 discovery later and 2 lost."

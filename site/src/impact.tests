@@ -35,9 +35,7 @@ test "a drag that's abandoned leaves no trace" {
 
 test "an edit's shifts are shown on the cards and the lanes, until they're hidden" {
   tab = open_tab("/")
-  tab.click("Campaign settings")
-  enter(tab, "Length in turns", "10")
-  tab.press("escape")
+  enter(tab, "Turns", "10")
   tab.click("Edit Pottery")
   enter(tab, "Cost", "9")
 

@@ -1,12 +1,10 @@
 // One player's row of the timeline: its eras, its discoveries and its long waits.
-import ./impact
 import ./outcome
 import ./playback
 import ./rules/pace { Span }
 import ./rules/players { Run }
 import ./selection
 import ./words
-import ./workspace
 
 pub fn percent(turn: Int, turns: Int) -> F64 { F64(turn) * 100.0 / F64(turns) }
 
@@ -67,7 +65,7 @@ view EraSpan(run: Run, span: Span) {
   >
     if span.from > 0 { <b>"{span.from} "</b> }
     if outcome.comparison?.of_era(run.player, span.era) is some(shift) and shift != :same {
-      <mark>{impact.sign(shift)}</mark>
+      <mark>{words.sign(shift)}</mark>
     }
     if @is_skipped { <s>{@name}</s> } else { {@name} }
   </span>

@@ -1,15 +1,18 @@
-// What the side panel shows while no card is open: the findings, and who the players are.
+// What the side panel shows while no card is open: the settings, the findings and the players.
 import icons { Icon }
 import ./findings { Finding, Kind }
 import ./outcome
 import ./rules/players { Player }
 import ./selection
+import ./settings { Settings }
 import ./workspace
 
 pub view Overview() {
   live groups = Kind.all.map(kind => (kind, findings.of_kind(outcome.report, kind)))
 
-  <section class="overview" aria-label="Findings">
+  <section class="overview" aria-label="Overview">
+    <h2>"The campaign"</h2>
+    <Settings/>
     <h2>"What the players found"</h2>
     if workspace.design.tree.techs.is_empty() {
       <p class="muted">"There's nothing to research yet. Add a technology to an era."</p>

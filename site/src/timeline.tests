@@ -53,10 +53,8 @@ test "Play starts over, can be paused, and stops at the end" {
 
 test "the turn stays within a campaign whose length changes" {
   tab = open_tab("/")
-  tab.click("Campaign settings")
-  enter(tab, "Length in turns", "120")
+  enter(tab, "Turns", "120")
   expect clock(tab) == "Turn 120 of 120" and tab.value("Turn") == "120"
-  tab.press("escape")
   tab.type("Turn", "110")
   tab.click("Undo")
   expect clock(tab) == "Turn 90 of 90"

@@ -3,7 +3,6 @@ import icons { Icon }
 import ./boards_menu { BoardsMenu }
 import ./help
 import ./name_field { NameField }
-import ./settings { Settings }
 import ./workspace
 
 pub view Toolbar() {
@@ -16,7 +15,6 @@ pub view Toolbar() {
       on.rename={workspace.make(:set_title(value))}
     />
     <div class="tools">
-      <Settings/>
       <button class="ghost" aria-label="Add an era" on.click={add_era()}>
         <Icon name={icons.plus}/><span class="wide-only">"Add an era"</span>
       </button>

@@ -1,4 +1,5 @@
 // The phrases that several parts of the page share.
+import ./rules/comparison { Shift }
 import ./rules/players { Player }
 import ./rules/report { Reason, Wait }
 
@@ -31,6 +32,15 @@ pub fn reason(why: Reason) -> Text {
     :still_saving(player, lacking) =>
       "{player.label} was saving for it at the end, {lacking.with_noun("point", "points")} short."
   }
+}
+
+// A shift as it's written beside a turn.
+pub table sign(shift: Shift) -> Text {
+  :same          => ""
+  :sooner(turns) => "−{turns}"
+  :later(turns)  => "+{turns}"
+  :gained        => "new"
+  :lost          => "lost"
 }
 
 expect listed([]) == "" and listed(["A"]) == "A" and listed(["A", "B", "C"]) == "A, B and C"

@@ -1,0 +1,21 @@
+import test_tabs { css, open_tab }
+import ./helpers { enter, turns_on }
+
+with test_tabs
+
+test "the campaign's income, length and patience change what the cards show" {
+  tab = open_tab("/")
+  enter(tab, "Base income", "3")
+  expect turns_on(tab, "Pottery").starts_with("5 5 5 ")
+  enter(tab, "Turns", "5")
+  expect turns_on(tab, "Pottery") == "5 5 5 –" and tab.count(css(".waited")) == 0
+  enter(tab, "Long wait", "5")
+  expect tab.count(css("[data-name=Pottery] .waited")) == 3
+}
+
+test "a setting that's typed and left by a click elsewhere is kept" {
+  tab = open_tab("/")
+  tab.type("Base income", "15")
+  tab.click("Edit Pottery")
+  expect turns_on(tab, "Pottery").starts_with("1 1 1 ")
+}
