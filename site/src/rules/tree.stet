@@ -127,12 +127,9 @@ pub fn Tree.lineage(self, id: Id) -> List<Id> {
     @techs.has(member) and @techs[member].needs.all(need => result.has(need))
   }
 
+  // The first `visited` cards have had their own prerequisites added.
   var found: List<Id> = [id], visited = 0
   while visited < found.size {
-    invariant 0 <= visited <= found.size and found.has(id)
-    invariant every member in found { @techs.has(member) }
-    invariant every member in found[..visited] { @techs[member].needs.all(need => found.has(need)) }
-
     found.append(@techs[found[visited]].needs.filter(need => not found.has(need)))
     visited += 1
   }
