@@ -86,3 +86,13 @@ test "a line joins its two cards, whatever the window's width" {
     expect is_near(line.y, to.y + to.height / 2.0)
   }
 }
+
+test "during a drag, the lines follow the cards that have made way" {
+  tab = open_board()
+  resting = tab.attribute(css(".wires g:nth-child(7) .line"), "d")
+  hold_over(tab, "Sailing", "Philosophy")
+
+  // The Wheel has risen from row 6 to row 5, and War Elephants has dropped from row 5 to row 6.
+  expect resting == "M92 545C100 545 100 445 108 445"
+  expect tab.attribute(css(".wires g:nth-child(7) .line"), "d") == "M92 445C100 445 100 545 108 545"
+}

@@ -106,3 +106,11 @@ test "the focus goes to the panel with a card, and comes back when it's closed" 
   tab.press("escape")
   expect tab.is_focused("Edit Writing")
 }
+
+test "a new bonus speeds up what comes after the card, and not the card itself" {
+  tab = open_tab("/")
+  tab.click("Edit Pottery")
+  enter(tab, "Income bonus", "15")
+  expect tab.texts(css("[data-name=Pottery] .bonus")) == ["+15 a turn"]
+  expect turns_on(tab, "Pottery").starts_with("3 ") and turns_on(tab, "Mining").starts_with("4 ")
+}

@@ -62,3 +62,13 @@ test "a finding's card is scrolled into sight" {
   name = tab.bounding_box("Edit Railways")
   expect name.x + name.width < tab.bounding_box(css("#panel")).x
 }
+
+test "the longest wait is listed first" {
+  tab = open_tab("/")
+  enter(tab, "Long wait", "10")
+  expect tab.texts(css("[data-kind=long_wait] .subject")) == [
+    "Beeliner waits 17 turns for Steel",
+    "Beeliner waits 17 turns for Gunpowder",
+    "Beeliner waits 10 turns for Iron Working",
+  ]
+}

@@ -72,3 +72,17 @@ test "the cards show only what has happened by the chosen turn" {
     == ["Nobody chose this", "Nobody chose this", "Nobody could pay in time"]
   expect tab.texts(css(".tech:has(.waited) .name")) == ["Steel", "Gunpowder"]
 }
+
+test "an era's band and a player's savings are drawn to scale" {
+  tab = open_board()
+  track = tab.bounding_box(in_lane("thrifty", ".track"))
+  band = tab.bounding_box(in_lane("thrifty", ".span[data-tip^=Medieval]"))
+  edges = [band.x, band.x + band.width]
+  expect edges.map(x => ((x - track.x) / track.width * 90.0).round()) == [28.0, 42.0]
+
+  // The Investor has 24 of the 30 points.
+  tab.type("Turn", "7")
+  chip = tab.bounding_box(css("[data-name=Writing] [data-player=investor]"))
+  saved = tab.bounding_box(css("[data-name=Writing] .savings"))
+  expect (saved.width / chip.width * 30.0).round() == 24.0
+}

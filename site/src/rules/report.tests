@@ -63,3 +63,8 @@ test "the waits cover the whole campaign, and whoever is still saving lacks some
 
   expect not report.unchosen.any(card => card.reason is :still_saving(_, lacking) and lacking <= 0)
 }
+
+test "a card whose prerequisite comes on the last turn was never on offer" {
+  // Everyone finds Fire on turn 4, which opens Kilns' era too.
+  expect Report.of(campaign(three_eras(), 3, 4)).why_unchosen(2) == :never_offered
+}
