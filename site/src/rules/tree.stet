@@ -64,6 +64,12 @@ pub fn Tree.cards(self) -> List<Tech> {
 }
 
 pub fn Tree.columns(self) -> List<List<Tech>> {
+  // A column shows each card of its era once, and no other.
+  claim result.size == @eras.size
+  claim every era, column in result {
+    is_permutation(column, @techs.values().filter(tech => tech.era == era))
+  }
+
   cards = @cards()
   List.filled_by(@eras.size, era => cards.filter(tech => tech.era == era))
 }
@@ -105,6 +111,17 @@ fn Tech.without_need(self, need: Id) -> Tech {
 
 // Whatever needed this technology no longer does.
 pub fn Tree.remove_tech(edit self, id: Id) {
+  claim @eras == old @eras
+  claim every other: Id {
+    @techs.has(other) == (other != id and (old @techs).has(other))
+  }
+
+  claim every other, now in @techs {
+    was = (old @techs)[other]
+    now == Tech { ..was, needs: now.needs }
+      and every need: Id { now.needs.has(need) == (need != id and was.needs.has(need)) }
+  }
+
   var kept = Map<Id, Tech>()
   for other, tech in @techs {
     invariant every each: Id {
@@ -228,7 +245,28 @@ pub fn Tree.set_gate(edit self, era: Size, opens_at: Gate) {
 
 // The era's cards join the one before it, or the one after if it's the first.
 pub fn Tree.remove_era(edit self, era: Size) {
+  claim succeeds == (era < old @eras.size and old @eras.size > 1)
+  claim if fails { identical(self, old self) }
+
+  // The other eras keep their names and gates, except that the first never has a gate.
+  claim if succeeds {
+    @eras.size == old @eras.size - 1 and every at, now in @eras {
+      was = (old @eras)[if at < era { at } else { at + 1 }]
+      now.name == was.name and now.opens_at == if at == 0 { 0 } else { was.opens_at }
+    }
+  }
+
+  // No card is lost, and each keeps its prerequisites and all else but its era's number.
   claim every id: Id { @techs.has(id) == (old @techs).has(id) }
+  claim if succeeds {
+    every id, was in old @techs {
+      now = @techs[id]
+      now == Tech { ..was, era: now.era }
+        and if was.era < era { now.era == was.era }
+        and if was.era == era { now.era == max(era - 1, 0) }
+        and if was.era > era { now.era == was.era - 1 }
+    }
+  }
 
   if era >= @eras.size { fail Refusal.no_such_era }
   if @eras.size == 1 { fail Refusal.only_era }

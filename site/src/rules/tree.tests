@@ -94,6 +94,19 @@ test "a removed era's cards join its neighbor, and the first era has no gate" {
   expect tree.set_gate(0, 2) fails :no_such_era
 }
 
+test "when two eras merge, the earlier one's cards stay on top, each in its order" (
+  sketch: Sketch,
+  era: Few,
+) {
+  var tree = sketch.tree()
+  var expected = names(tree)
+  upper = max(era - 1, 0)
+  lower = expected.remove(upper + 1)
+  expected[upper] = "{expected[upper]} {lower}".trim()
+  tree.remove_era(era)
+  expect names(tree) == expected
+}
+
 test "there's a limit to the eras" {
   var tree = chain()
   while tree.eras.size < max_eras { tree.add_era(Era { name: "More" }) }
