@@ -1,4 +1,5 @@
 // A technology tree, and every change that a designer can make to one.
+part proofs/tree
 
 // These limits keep a board quick enough to play out again while a card is being dragged.
 pub const max_eras = 12
@@ -51,6 +52,20 @@ pub type Tree {
   claim every _, tech in @techs {
     every need in tech.needs { @techs.has(need) and @techs[need].era <= tech.era }
   }
+  // Prerequisites never form a circle.
+  claim every group: Group { not is_circle(@techs, group.ids) }
+  claim every _, tech in @techs { tech.needs.all_distinct(need => need) }
+  claim @eras.size <= max_eras and @techs.size <= max_techs
+
+// Any cards at all, for a claim to range over.
+pub spec data Group { ids: List<Id> }
+
+// Each of these cards needs one of them, so none of them could ever be discovered first.
+pub spec fn is_circle(techs: Map<Id, Tech>, ids: [Id]) -> Bool {
+  ids.size > 0 and every id in ids {
+    techs.has(id) and any need in techs[id].needs { ids.has(need) }
+  }
+}
 
 pub fn Tree.new(first_era: Name) -> Tree {
   Tree { eras: [Era { name: first_era }], techs: Map(), order: [] }
@@ -144,14 +159,32 @@ pub fn Tree.lineage(self, id: Id) -> List<Id> {
     @techs.has(member) and @techs[member].needs.all(need => result.has(need))
   }
 
+  // It has nothing else, since each card after the first is needed by an earlier one.
+  claim result[0] == id and is_traced(@techs, result) and result.all_distinct(member => member)
+  claim never panics
+  claim terminates
+
   // The first `visited` cards have had their own prerequisites added.
   var found: List<Id> = [id], visited = 0
   while visited < found.size {
+    invariant found.size > 0 and found[0] == id and is_traced(@techs, found)
+    invariant found.all_distinct(member => member) and found.all(member => @techs.has(member))
+    invariant 0 <= visited <= found.size
+    invariant every i in 0..visited { @techs[found[i]].needs.all(need => found.has(need)) }
+    decreases max_techs - visited
+
+    proof pigeonhole(found, member => member, @techs.keys())
     found.append(@techs[found[visited]].needs.filter(need => not found.has(need)))
     visited += 1
   }
 
   found
+}
+
+pub spec fn is_traced(techs: Map<Id, Tech>, ids: [Id]) -> Bool {
+  every i in 1..ids.size {
+    any j in 0..i { techs.has(ids[j]) and techs[ids[j]].needs.has(ids[i]) }
+  }
 }
 
 // Makes `need` a prerequisite of `id`.
@@ -163,12 +196,36 @@ pub fn Tree.link(edit self, id: Id, need: Id) {
   (name, need_name) = (@techs[id].name, @techs[need].name)
   if @lineage(need).has(id) { fail Refusal.circular(name, need_name) }
   if @techs[need].era > @techs[id].era { fail Refusal.later_era(name, need_name) }
+  spec ancestors = @lineage(need)
   if not @techs[id].needs.has(need) { @techs[id].needs.push(need) }
+
+  // A circle either lies within `need`'s lineage or stays out of it, so it can't use the new link.
+  prove every group: Group { not is_circle(@techs, group.ids) } by {
+    within = Group { ids: group.ids.filter(member => ancestors.has(member)) }
+    prove not is_circle(old @techs, within.ids)
+    prove if is_circle(@techs, group.ids) { not group.ids.has(need) }
+  }
 }
 
 pub fn Tree.can_link(self, id: Id, need: Id) -> Bool {
+  // A link between two cards is refused only if it would break one of the tree's rules.
+  claim result
+    or not @techs.has(id)
+    or not @techs.has(need)
+    or @techs[need].era > @techs[id].era
+    or any group: Group { would_be_circle(@techs, group.ids, id, need) }
+
   if not @techs.has(id) or not @techs.has(need) { return false }
+  proof closes_a_circle(@techs, @lineage(need), id)
   @techs[need].era <= @techs[id].era and not @lineage(need).has(id)
+}
+
+// These cards would be a circle if `id` needed `need`.
+pub spec fn would_be_circle(techs: Map<Id, Tech>, ids: [Id], id: Id, need: Id) -> Bool {
+  ids.size > 0 and every member in ids {
+    techs.has(member)
+      and ((member == id and ids.has(need)) or techs[member].needs.any(other => ids.has(other)))
+  }
 }
 
 pub fn Tree.unlink(edit self, id: Id, need: Id) {
