@@ -21,3 +21,9 @@ pub fn Design.goal_card(self) -> Tech? {
   if @goal is some(id) and @tree.techs.get(id) is some(chosen) { return chosen }
   @tree.cards().min_by(tech => (-tech.era, -tech.cost))
 }
+
+// The two differ in nothing but their trees.
+pub spec fn Design.has_campaign_of(self, other: Design) -> Bool {
+  (@title, @income, @turns, @long_wait, @goal)
+    == (other.title, other.income, other.turns, other.long_wait, other.goal)
+}

@@ -1,7 +1,7 @@
 // Each thing that a designer can do to a design, as a value.
 import ./design { Design, Turns }
 import ./game { Income }
-import ./tree { Bonus, Cost, Era, Gate, Id, Name, Tree }
+import ./tree { Bonus, Cost, Era, Gate, Id, Name, Tech, Tree }
 
 pub type Edit =
   | move(id: Id, era: Size, above: Id?)
@@ -23,6 +23,12 @@ pub type Edit =
 
 // Returns the changed design, or fails with the tree's refusal, so an edit is never half made.
 pub fn apply(take design: Design, change: Edit) -> Design {
+  claim if change is :move(id, era, _) {
+    succeeds == ((old design).tree.techs.has(id) and era < (old design).tree.eras.size)
+  }
+
+  claim if succeeds and change is :move(id, era, _) { is_move(old design, result, id, era) }
+
   match change {
     :move(id, era, above) => {
       design.tree.move(id, era)
@@ -51,6 +57,20 @@ pub fn apply(take design: Design, change: Edit) -> Design {
   }
 
   design
+}
+
+// The card is in the era that was asked for, and all that has changed is that some others have
+// come there too, because they had to.
+pub spec fn is_move(before: Design, after: Design, id: Id, era: Size) -> Bool {
+  (was, now) = (before.tree, after.tree)
+  now.techs.get(id)?.era == era
+    and now.eras == was.eras
+    and after.has_campaign_of(before)
+    and (every other: Id { now.techs.has(other) == was.techs.has(other) })
+    and (every other, card in was.techs {
+      now.techs[other] == card or now.techs[other] == Tech { ..card, era }
+    })
+    and tree.moves_only_what_it_must(was.techs, now.techs, id, era)
 }
 
 fn set_needs(edit tree: Tree, id: Id, needs: [Id]) {

@@ -237,7 +237,8 @@ pub fn Tree.unlink(edit self, id: Id, need: Id) {
 fn misplaced(techs: Map<Id, Tech>) -> (Id, Id)? {
   require techs.all((_, tech) => tech.needs.all(need => techs.has(need)))
   claim match result {
-    some((id, need)) => techs.has(id) and techs.has(need)
+    some((id, need)) =>
+      techs.has(id) and techs[id].needs.has(need) and techs[need].era > techs[id].era
     none => every _, tech in techs { tech.needs.all(need => techs[need].era <= tech.era) }
   }
 
@@ -260,6 +261,10 @@ pub fn Tree.move(edit self, id: Id, era: Size) {
     @techs[other] == was or @techs[other] == Tech { ..was, era }
   }
 
+  claim if succeeds { moves_only_what_it_must(old @techs, @techs, id, era) }
+  claim never panics
+  claim terminates
+
   if not @techs.has(id) { fail Refusal.no_such_tech }
   if era >= @eras.size { fail Refusal.no_such_era }
   @techs[id].era = era
@@ -272,8 +277,57 @@ pub fn Tree.move(edit self, id: Id, era: Size) {
       @techs[other] == was or @techs[other] == Tech { ..was, era }
     }
 
+    // A card that has come back could be no later on any board, and one that has gone on no
+    // earlier.
+    invariant every rival: Tree {
+      if has_links_and_card(rival, old @techs, id, era) {
+        every other, was in old @techs {
+          if @techs[other].era < was.era { rival.techs[other].era <= era }
+            and if @techs[other].era > was.era { rival.techs[other].era >= era }
+        }
+      }
+    }
+
+    decreases @techs.values().count(tech => tech.era != era)
+
+    prove (old @techs)[dependent].needs.has(need)
+    prove (old @techs)[need].era <= (old @techs)[dependent].era
+    prove (@techs[dependent].era == era) != (@techs[need].era == era)
+    prove every rival: Tree {
+      if has_links_and_card(rival, old @techs, id, era) {
+        rival.techs[need].era <= rival.techs[dependent].era
+          and if @techs[dependent].era == era {
+            rival.techs[dependent].era <= era
+          } else {
+            rival.techs[need].era >= era
+          }
+      }
+    }
+
     @techs[dependent].era = era
     @techs[need].era = era
+  }
+}
+
+// A card stays where it was if it could on any board that has the same links, and `id` in `era`.
+pub spec fn moves_only_what_it_must(
+  before: Map<Id, Tech>,
+  after: Map<Id, Tech>,
+  id: Id,
+  era: Int,
+) -> Bool {
+  every rival: Tree {
+    if has_links_and_card(rival, before, id, era) {
+      every other, was in before {
+        if rival.techs[other].era == was.era { after.get(other)?.era == was.era }
+      }
+    }
+  }
+}
+
+spec fn has_links_and_card(board: Tree, links: Map<Id, Tech>, id: Id, era: Int) -> Bool {
+  board.techs.get(id)?.era == era and every other, tech in links {
+    board.techs.has(other) and board.techs[other].needs == tech.needs
   }
 }
 
