@@ -29,6 +29,16 @@ pub fn apply(take design: Design, change: Edit) -> Design {
 
   claim if succeeds and change is :move(id, era, _) { is_move(old design, result, id, era) }
 
+  // An edit does to each card just what it says, and only deleting a card loses one.
+  claim if succeeds {
+    every id, was in (old design).tree.techs {
+      match result.tree.techs.get(id) {
+        some(now) => change != :remove_tech(id) and is_edited(was, now, change)
+        none => change == :remove_tech(id)
+      }
+    }
+  }
+
   match change {
     :move(id, era, above) => {
       design.tree.move(id, era)
@@ -73,9 +83,46 @@ pub spec fn is_move(before: Design, after: Design, id: Id, era: Size) -> Bool {
     and tree.moves_only_what_it_must(was.techs, now.techs, id, era)
 }
 
+spec fn is_edited(was: Tech, now: Tech, change: Edit) -> Bool {
+  match change {
+    :move(_, era, _) => now == was or now == Tech { ..was, era }
+    :rename_tech(id, name) if id == was.id => now == Tech { ..was, name }
+    :set_cost(id, cost) if id == was.id => now == Tech { ..was, cost }
+    :set_bonus(id, bonus) if id == was.id => now == Tech { ..was, bonus }
+    :set_needs(id, needs) if id == was.id => now == Tech { ..was, needs: now.needs }
+      and every need: Id { now.needs.has(need) == needs.has(need) }
+    :remove_tech(id) => now == Tech { ..was, needs: was.needs.filter(need => need != id) }
+    :remove_era(era) => now == Tech { ..was, era: now.era }
+      and now.era == if was.era < era { was.era } else { max(was.era - 1, 0) }
+    else => now == was
+  }
+}
+
 fn set_needs(edit tree: Tree, id: Id, needs: [Id]) {
-  for need in copy (tree.techs.get(id)?.needs else []) { tree.unlink(id, need) }
-  for need in needs { tree.link(id, need) }
+  claim every other, was in old tree.techs {
+    tree.techs.get(other) is some(now)
+      and now == Tech { ..was, needs: now.needs }
+      and (other == id or now == was)
+  }
+
+  claim if succeeds and tree.techs.has(id) {
+    every need: Id { tree.techs[id].needs.has(need) == needs.has(need) }
+  }
+
+  former = copy (tree.techs.get(id)?.needs else [])
+  for at, need in former {
+    invariant (tree.techs.get(id)?.needs else []).all(left => former[at..].has(left))
+
+    tree.unlink(id, need)
+  }
+
+  for at, need in needs {
+    invariant if tree.techs.has(id) {
+      every other: Id { tree.techs[id].needs.has(other) == needs[..at].has(other) }
+    }
+
+    tree.link(id, need)
+  }
 }
 
 // A new card starts at the median cost of its era, or of the nearest earlier one that has cards.

@@ -133,8 +133,7 @@ pub fn Tree.remove_tech(edit self, id: Id) {
 
   claim every other, now in @techs {
     was = (old @techs)[other]
-    now == Tech { ..was, needs: now.needs }
-      and every need: Id { now.needs.has(need) == (need != id and was.needs.has(need)) }
+    now == Tech { ..was, needs: was.needs.filter(need => need != id) }
   }
 
   var kept = Map<Id, Tech>()
@@ -191,6 +190,11 @@ pub spec fn is_traced(techs: Map<Id, Tech>, ids: [Id]) -> Bool {
 pub fn Tree.link(edit self, id: Id, need: Id) {
   claim succeeds == old @can_link(id, need)
   claim if succeeds { @techs[id].needs.has(need) } else { identical(self, old self) }
+  claim @eras == old @eras and every other: Id { @techs.has(other) == (old @techs).has(other) }
+  claim every other, was in old @techs {
+    is_new = succeeds and other == id and not was.needs.has(need)
+    @techs[other] == if is_new { Tech { ..was, needs: was.needs + [need] } } else { was }
+  }
 
   if not @techs.has(id) or not @techs.has(need) { fail Refusal.no_such_tech }
   (name, need_name) = (@techs[id].name, @techs[need].name)
