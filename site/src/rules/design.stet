@@ -27,3 +27,12 @@ pub spec fn Design.has_campaign_of(self, other: Design) -> Bool {
   (@title, @income, @turns, @long_wait, @goal)
     == (other.title, other.income, other.turns, other.long_wait, other.goal)
 }
+
+// The two look and play alike. A goal only counts if it's on the board.
+pub spec fn Design.is_same_board(self, other: Design) -> Bool {
+  (@title, @income, @turns, @long_wait) == (other.title, other.income, other.turns, other.long_wait)
+    and @tree.eras == other.tree.eras
+    and @tree.techs == other.tree.techs
+    and @tree.cards() == other.tree.cards()
+    and @goal == if other.goal is some(id) and other.tree.techs.has(id) { other.goal } else { none }
+}

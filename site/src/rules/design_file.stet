@@ -1,5 +1,7 @@
 // A design as JSON, for the browser's storage and for files. A design is read by making the same
 // changes that a designer would, so no file can bring in a tree that breaks the rules.
+part proofs/design_file
+
 import json { Json }
 import ./design { Design, Turns }
 import ./game { Income }
@@ -17,12 +19,37 @@ pub data DesignFile is Json {
 
 pub data Unreadable { why: Text }
 
+// The file has this tree's eras, and each of its cards once.
+pub spec fn DesignFile.lists(self, tree: Tree) -> Bool {
+  @eras == tree.eras
+    and @technologies.size == tree.techs.size
+    and @technologies.all_distinct(tech => tech.id)
+    and (every tech in @technologies { tree.techs.get(tech.id) == tech })
+    and every id, _ in tree.techs {
+      any tech in @technologies { tech.id == id }
+    }
+}
+
+// It lists a tree that keeps the rules.
+pub spec fn DesignFile.is_sound(self) -> Bool {
+  any tree: Tree { @lists(tree) }
+}
+
 pub fn DesignFile.of(design: Design) -> DesignFile {
+  claim result.lists(design.tree)
+
   Design { title, income, turns, long_wait, goal, tree } = design
   DesignFile { title, income, turns, long_wait, goal, eras: tree.eras, technologies: tree.cards() }
 }
 
 pub fn DesignFile.design(self) -> Design {
+  claim if @is_sound() {
+    succeeds and result.tree.eras == @eras and result.tree.was_built_from(@technologies)
+  }
+
+  claim never panics
+  claim terminates
+
   first = @eras.first() else fail Unreadable { why: "It has no eras." }
   if first.opens_at > 0 {
     fail Unreadable { why: "Its first era has to be open from the start." }
@@ -34,17 +61,46 @@ pub fn DesignFile.design(self) -> Design {
 }
 
 fn DesignFile.grow(self, first_era: Name) -> Tree {
+  proved require @eras.size > 0 and @eras[0] == Era { name: first_era }
+  claim if @is_sound() {
+    succeeds and result.eras == @eras and result.was_built_from(@technologies)
+  }
+
   var tree = Tree(first_era)
-  for era in @eras[1..] { tree.add_era(era) }
-  for tech in @technologies {
+  for at, era in @eras[1..] {
+    invariant tree.eras == @eras[..at + 1] and tree.techs.is_empty() and tree.is_in_order_added()
+
+    tree.add_era(era)
+  }
+
+  for at, tech in @technologies {
+    invariant @has_cards_up_to(tree, at)
+    invariant every card in @technologies[..at] {
+      tree.techs.get(card.id) == Tech { ..card, needs: [] }
+    }
+
     tree.add_tech(tech.id, tech.name, tech.era, tech.cost, tech.bonus)
   }
 
-  for tech in @technologies {
-    for need in tech.needs { tree.link(tech.id, need) }
+  for at, tech in @technologies {
+    invariant @has_cards_up_to(tree, @technologies.size)
+    invariant if @is_sound() { @has_links_up_to(tree, at, 0) }
+
+    for linked, need in tech.needs {
+      invariant @has_cards_up_to(tree, @technologies.size)
+      invariant if @is_sound() { @has_links_up_to(tree, at, linked) }
+
+      proof @next_link_is_allowed(tree, at, linked)
+      tree.link(tech.id, need)
+    }
   }
 
   tree
+}
+
+// Whatever the design, it's read back with the same eras, cards, order and settings.
+pub proof fn reads_back(design: Design) {
+  claim DesignFile.of(design).design().is_same_board(design)
 }
 
 pub fn write(design: Design) -> Text { json.pretty(json.encode(DesignFile.of(design))) }

@@ -74,8 +74,22 @@ pub fn Tree.new(first_era: Name) -> Tree {
 // All the technologies as the board shows them, era by era and from top to bottom.
 pub fn Tree.cards(self) -> List<Tech> {
   claim is_permutation(result, @techs.values())
+  claim every i in 1..result.size { result[i - 1].era <= result[i].era }
+  claim if @is_in_order_added()
+      and (every i in 1..@techs.size { @techs.values()[i - 1].era <= @techs.values()[i].era }) {
+    result == @techs.values()
+  }
+
+  claim never panics
 
   @techs.values().sorted_by(tech => (tech.era, @order.find(tech.id) else 0))
+}
+
+// No card has been put above one that was added before it.
+pub spec fn Tree.is_in_order_added(self) -> Bool { @order == @techs.keys() }
+
+pub spec fn Tree.was_built_from(self, cards: [Tech]) -> Bool {
+  @techs.values() == cards and @is_in_order_added()
 }
 
 pub fn Tree.columns(self) -> List<List<Tech>> {
@@ -190,7 +204,7 @@ pub spec fn is_traced(techs: Map<Id, Tech>, ids: [Id]) -> Bool {
 pub fn Tree.link(edit self, id: Id, need: Id) {
   claim succeeds == old @can_link(id, need)
   claim if succeeds { @techs[id].needs.has(need) } else { identical(self, old self) }
-  claim @eras == old @eras and every other: Id { @techs.has(other) == (old @techs).has(other) }
+  claim @eras == old @eras and @order == old @order and @techs.keys() == (old @techs).keys()
   claim every other, was in old @techs {
     is_new = succeeds and other == id and not was.needs.has(need)
     @techs[other] == if is_new { Tech { ..was, needs: was.needs + [need] } } else { was }
@@ -229,6 +243,26 @@ pub spec fn would_be_circle(techs: Map<Id, Tech>, ids: [Id], id: Id, need: Id) -
   ids.size > 0 and every member in ids {
     techs.has(member)
       and ((member == id and ids.has(need)) or techs[member].needs.any(other => ids.has(other)))
+  }
+}
+
+// Each of this tree's cards is in the same era of the other, and has at least the same links there.
+pub spec fn Tree.is_part_of(self, whole: Tree) -> Bool {
+  every id, tech in @techs {
+    whole.techs.get(id) is some(full)
+      and full.era == tech.era
+      and tech.needs.all(need => full.needs.has(need))
+  }
+}
+
+// A tree's links can be made one at a time, in any order.
+pub proof fn Tree.can_be_linked_as(self, whole: Tree, id: Id, need: Id) {
+  require @is_part_of(whole) and @techs.has(id) and @techs.has(need)
+  require whole.techs[id].needs.has(need)
+  claim @can_link(id, need)
+
+  prove every group: Group { not would_be_circle(@techs, group.ids, id, need) } by {
+    prove not is_circle(whole.techs, group.ids)
   }
 }
 
