@@ -103,9 +103,18 @@ pub proof fn reads_back(design: Design) {
   claim DesignFile.of(design).design().is_same_board(design)
 }
 
-pub fn write(design: Design) -> Text { json.pretty(json.encode(DesignFile.of(design))) }
+pub fn write(design: Design) -> Text {
+  claim json.means(result, DesignFile.of(design))
+
+  json.pretty(json.encode(DesignFile.of(design)))
+}
 
 pub fn parse(text: Str) -> Design {
+  // What `write` gave is read as the same board, and so is the JSON that the browser keeps.
+  claim every design: Design {
+    if json.means(text, DesignFile.of(design)) { succeeds and result.is_same_board(design) }
+  }
+
   file = json.decode<DesignFile>(text) catch error { fail Unreadable { why: "{error}" } }
   file.design()
 }
