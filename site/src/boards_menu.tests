@@ -68,3 +68,22 @@ test "a board with work in it is replaced only after asking" {
   tab.click("Replace")
   expect tab.count(css(".tech")) == 0
 }
+
+// The proof that a board reads back takes the browser's JSON parser on trust.
+test "a file with odd names and extreme ids can be edited, and survives a reload" {
+  tab = open_tab("/")
+  open_file(tab, """
+    \{"title": "Odd", "income": 9999, "turns": 3, "long_wait": 1, "goal": -9223372036854775808,
+     "eras": [\{"name": "Only"}],
+     "technologies": [
+       \{"id": 9223372036854775807, "name": "\\"\\\\<b>\\ud83d\\udd25", "era": 0, "cost": 1, "bonus": 0,
+        "needs": [9223372036854775806, 9223372036854775806]},
+       \{"id": 9223372036854775806, "name": "Twin", "era": 0, "cost": 1, "bonus": 0},
+       \{"id": -9223372036854775808, "name": "Last", "era": 0, "cost": 2, "bonus": 0}]}
+    """)
+  tab.click("Edit Last")
+  enter(tab, "Cost", "3")
+  tab.reload()
+  expect column(tab, "Only") == [`"\<b>🔥`, "Twin", "Last"]
+  expect turns_on(tab, "Twin") == "1 1 1 2" and turns_on(tab, "Last") == "3 3 3 1"
+}

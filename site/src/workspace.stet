@@ -6,13 +6,14 @@ import ./rules/design { Design }
 import ./rules/design_file { DesignFile }
 import ./rules/edits { Edit }
 import ./rules/report { Report }
+import ./rules/saved
 import ./samples/samples { Sample }
 
 // Undo would erase what another tab has done, so a change from there ends the history.
 live store = storage.slot(
   "design",
   DesignFile.of(Sample.five_ages.design()),
-  from_text: read_saved,
+  from_text: saved.from_text,
   on.outside_change: forget_history(),
 )
 
@@ -21,28 +22,18 @@ var history = undo.History<DesignFile>.new(max_steps: 200)
 // The report from before the last edit, for showing what that edit did.
 pub var previous: Report? = none
 
-pub live design = checked(@store.value)
+pub live design = saved.design_in(@store.value)
 pub live report = Report.of(@design)
 pub live is_saved_board_unreadable = @store.is_unreadable
 pub live can_undo = @history.can_undo()
 pub live can_redo = @history.can_redo()
-
-fn read_saved(text: Str) -> DesignFile? {
-  DesignFile.of(design_file.parse(text) catch _ { return none })
-}
-
-fn checked(file: DesignFile) -> Design {
-  file.design() catch _ {
-    panic("only a design that keeps the rules is saved or loaded")
-  }
-}
 
 // Makes an edit as one step of the history. If it's refused, the designer is told why.
 pub fn make(change: Edit) -> ignorable Bool {
   old_report = copy @report
   (before, after) = @store.change(file => {
     was = copy file
-    file = DesignFile.of(edits.apply(checked(file), change))
+    file = saved.edited(file, change)
     (was, copy file)
   }) catch refusal {
     toasts.show(refusal.message(), kind: :warning)

@@ -36,7 +36,7 @@ pub spec fn DesignFile.is_sound(self) -> Bool {
 }
 
 pub fn DesignFile.of(design: Design) -> DesignFile {
-  claim result.lists(design.tree)
+  claim result.lists(design.tree) and result.is_sound()
 
   Design { title, income, turns, long_wait, goal, tree } = design
   DesignFile { title, income, turns, long_wait, goal, eras: tree.eras, technologies: tree.cards() }
