@@ -28,6 +28,10 @@ pub type Game {
       and 1 <= made.turn <= @turns.size
       and @turns[made.turn - 1].spent == made.tech.cost
   }
+  // Nothing else is paid for.
+  claim every i, turn in @turns {
+    turn.spent == 0 or any made in @found { made.turn == i + 1 }
+  }
   claim every i, made in @found {
     every j in 0..i {
       @found[j].turn < made.turn and @found[j].tech.id != made.tech.id
@@ -56,7 +60,16 @@ pub fn Game.points(self) -> Int { @turns.last()?.points else 0 }
 
 pub fn Game.has(self, id: Id) -> Bool { @found.any(made => made.tech.id == id) }
 
-pub fn Game.turn_of(self, id: Id) -> Int? { @found.first_where(made => made.tech.id == id)?.turn }
+// This is the number that a card shows.
+pub fn Game.turn_of(self, id: Id) -> Int? {
+  claim every made in @found {
+    if made.tech.id == id { result == made.turn }
+  }
+
+  claim (result is none) == every made in @found { made.tech.id != id }
+
+  @found.first_where(made => made.tech.id == id)?.turn
+}
 
 pub fn Game.is_open(self, era: Size) -> Bool {
   require era < @tree.eras.size
@@ -80,6 +93,8 @@ pub fn Game.can_research(self, id: Id) -> Bool {
 // Collects the income, and then buys `aim` if it can be researched and paid for.
 pub fn Game.take_turn(edit self, aim: Id?) {
   claim @turns.size == old @turns.size + 1 and @turns[..@turns.size - 1] == old @turns
+
+  claim identical(@tree, old @tree) and @base_income == old @base_income
 
   // A purchase that's allowed is never refused, and nothing else is bought.
   spec saved = (old @turns).last()?.points else 0

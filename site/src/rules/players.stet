@@ -17,8 +17,23 @@ data Route { id: Id, era: Size, cost: Int, bonus: Int }
 
 type Lineages = Map<Id, Set<Id>>
 
+// There's one run for each player, in the players' order, and each is of this design's campaign.
+pub spec fn are_runs_of(runs: [Run], design: Design) -> Bool {
+  runs.size == Player.all.size
+    and (every player: Player { runs[Int(player)].player == player })
+    and every run in runs { is_game_of(run.game, design) }
+}
+
+pub spec fn is_game_of(game: Game, design: Design) -> Bool {
+  identical(game.tree, design.tree)
+    and game.base_income == design.income
+    and game.turns.size == design.turns
+}
+
 // Plays the whole campaign once for each player.
 pub fn play_all(design: Design) -> List<Run> {
+  claim are_runs_of(result, design)
+
   tree = design.tree
   lineages = Map.of(tree.techs.keys(), id => (id, Set.of(tree.lineage(id))))
   routes = tree.cards().map(tech => {
@@ -36,6 +51,8 @@ pub fn play_all(design: Design) -> List<Run> {
 
 // A player makes up its mind after each discovery, and saves until it can pay.
 fn play(design: Design, player: Player, take routes: List<Route>, lineages: Lineages) -> Game {
+  claim is_game_of(result, design)
+
   goal = design.goal_card()?.id
   var game = Game(design.tree, design.income)
   var aim = choose(player, game, routes, lineages, goal)

@@ -28,15 +28,20 @@ pub data EraReport {
   skipped_by: List<Player>,
 }
 
-pub data Report {
-  design: Design,
-  runs: List<Run>,
-  eras: List<EraReport>,
-  long_waits: List<Wait>,
-  unchosen: List<Unchosen>,
+pub type Report {
+  pub readonly design: Design,
+  pub readonly runs: List<Run>,
+  pub readonly eras: List<EraReport>,
+  pub readonly long_waits: List<Wait>,
+  pub readonly unchosen: List<Unchosen>,
 }
+  claim players.are_runs_of(@runs, @design)
+  claim @eras.size == @design.tree.eras.size
+  claim every era, report in @eras { report.missing == gates.missing(@design.tree, era) }
 
 pub fn Report.of(design: Design) -> Report {
+  claim identical(result.design, design)
+
   runs = players.play_all(design)
   Report {
     design,
@@ -47,7 +52,16 @@ pub fn Report.of(design: Design) -> Report {
   }
 }
 
-pub fn Report.game_of(self, player: Player) -> read Game { @runs[Int(player)].game }
+pub fn Report.game_of(self, player: Player) -> read Game {
+  claim every run in @runs {
+    if run.player == player { identical(result, run.game) }
+  }
+
+  claim players.is_game_of(result, @design)
+  claim never panics
+
+  @runs[Int(player)].game
+}
 
 // The long wait that a player's discovery of this card ended, if there was one.
 pub fn Report.wait_for(self, player: Player, id: Id) -> Wait? {
