@@ -77,11 +77,45 @@ pub fn Game.is_open(self, era: Size) -> Bool {
   @found.size >= gates.needed(@tree, era)
 }
 
+// These three say how things stood at the end of a turn, where turn 0 is the start.
+pub spec fn Game.had(self, id: Id, turn: Int) -> Bool {
+  any made in @found { made.tech.id == id and made.turn <= turn }
+}
+
+pub spec fn Game.discoveries_by(self, turn: Int) -> Int { @found.count(made => made.turn <= turn) }
+
+pub spec fn Game.was_open(self, era: Int, turn: Int) -> Bool {
+  era < @tree.eras.size
+    and every gate in 0..=era { @tree.eras[gate].opens_at <= @discoveries_by(turn) }
+}
+
 // The turn on which an era's gate was passed, which is 0 for one that's open from the start.
 pub fn Game.opened_on(self, era: Size) -> Int? {
   require era < @tree.eras.size
 
+  claim (result is not none) == @is_open(era)
+  claim if result is some(opened) { 0 <= opened <= @turns.size }
+
+  // The era was open from the end of that turn on, and never before.
+  claim every turn: Size {
+    @was_open(era, turn) == (result is some(opened) and opened <= turn)
+  }
+
+  // No card of this era or a later one was bought until after that turn.
+  claim every made in @found {
+    if made.tech.era >= era { result is some(opened) and opened < made.turn }
+  }
+
+  claim never panics
+
   needed = gates.needed(@tree, era)
+  prove every turn: Size {
+    (@discoveries_by(turn) >= needed)
+      == (needed == 0 or (needed <= @found.size and @found[needed - 1].turn <= turn))
+  } by {
+    first_discoveries(self, needed, turn)
+  }
+
   if needed == 0 { 0 } else { @found.get(needed - 1)?.turn }
 }
 
@@ -141,4 +175,20 @@ proof fn passed_with_earlier_cards(game: Game, gate: Size) {
     made => made.tech.id,
     earlier.map(tech => tech.id),
   )
+}
+
+// Discoveries are listed in the order of their turns, so those made by some turn are the first.
+proof fn first_discoveries(game: Game, count: Size, turn: Int) {
+  claim (game.discoveries_by(turn) >= count)
+    == (count == 0 or (count <= game.found.size and game.found[count - 1].turn <= turn))
+
+  if 0 < count <= game.found.size {
+    if game.found[count - 1].turn <= turn {
+      prove game.found[..count].count(made => made.turn <= turn) == count
+      count_join(game.found[..count], game.found[count..], made => made.turn <= turn)
+    } else {
+      prove game.found[count - 1..].count(made => made.turn <= turn) == 0
+      count_join(game.found[..count - 1], game.found[count - 1..], made => made.turn <= turn)
+    }
+  }
 }

@@ -7,8 +7,27 @@ pub data Span { key era: Size, from: Int, to: Int }
 
 // An era that opens on the same turn as the next has a span of no length.
 pub fn spans(game: Game) -> List<Span> {
-  openings =
-    List.filled_by(game.tree.eras.size, era => game.opened_on(era)).filter_map(turn => turn)
+  // Each era that opened has a span, in order, which starts on the turn that it opened.
+  claim result.size <= game.tree.eras.size
+  claim every era in 0..game.tree.eras.size { (era < result.size) == game.is_open(era) }
+  claim every era, span in result { span.era == era and span.from == game.opened_on(era) }
+
+  // The spans cover the campaign, with no gap or overlap.
+  claim result.first()?.from == 0 and result.last()?.to == game.turns.size
+  claim every i, span in result {
+    span.from <= span.to and (i == 0 or result[i - 1].to == span.from)
+  }
+
+  var openings = List<Int>()
+  for era in 0..game.tree.eras.size {
+    invariant openings.size == era and every i, turn in openings { game.opened_on(i) == turn }
+    invariant every i in 1..era { openings[i - 1] <= openings[i] }
+
+    turn = game.opened_on(era) else break
+    prove game.was_open(era, turn) and (era == 0 or game.was_open(era - 1, turn))
+    openings.push(turn)
+  }
+
   List.filled_by(openings.size, era => {
     Span { era, from: openings[era], to: openings.get(era + 1) else game.turns.size }
   })
@@ -19,6 +38,8 @@ pub fn spans(game: Game) -> List<Span> {
 pub data Standing { discoveries: Int, income: Int, points: Int, saving_for: Tech? }
 
 pub fn standing(game: Game, turn: Int) -> Standing {
+  claim if 0 <= turn <= game.turns.size { result.discoveries == game.discoveries_by(turn) }
+
   line = game.turns.get(turn - 1)
     else return Standing { discoveries: 0, income: game.base_income, points: 0, saving_for: none }
 
