@@ -1,7 +1,9 @@
 // One player's campaign. A player only names what it wants, and the game decides what happens, so
 // no strategy can cheat.
+part proofs/game
+
 import ./gates
-import ./tree { Id, Tech, Tree }
+import ./tree { Group, Id, Tech, Tree }
 
 pub type Income = Int where 1 <= it <= 9999, "must be a whole number from 1 to 9,999"
 
@@ -164,31 +166,16 @@ pub proof fn locked_eras_stay_shut(game: Game, era: Size) {
   }
 }
 
-// The discoveries that passed a gate were all different cards from before it.
-proof fn passed_with_earlier_cards(game: Game, gate: Size) {
-  require gate < game.tree.eras.size and game.found.size >= game.tree.eras[gate].opens_at
-  claim game.tree.eras[gate].opens_at <= gates.cards_before(game.tree, gate)
+// While an era with none missing is shut, there's always a card to research, whatever was bought.
+pub proof fn no_dead_ends(game: Game, era: Size) {
+  require era < game.tree.eras.size
+  claim if gates.missing(game.tree, era) == 0 and not game.is_open(era) {
+    any id, _ in game.tree.techs { game.can_research(id) }
+  }
 
-  earlier = game.tree.techs.values().filter(tech => tech.era < gate)
-  pigeonhole(
-    game.found[..game.tree.eras[gate].opens_at],
-    made => made.tech.id,
-    earlier.map(tech => tech.id),
-  )
-}
+  decreases era
 
-// Discoveries are listed in the order of their turns, so those made by some turn are the first.
-proof fn first_discoveries(game: Game, count: Size, turn: Int) {
-  claim (game.discoveries_by(turn) >= count)
-    == (count == 0 or (count <= game.found.size and game.found[count - 1].turn <= turn))
-
-  if 0 < count <= game.found.size {
-    if game.found[count - 1].turn <= turn {
-      prove game.found[..count].count(made => made.turn <= turn) == count
-      count_join(game.found[..count], game.found[count..], made => made.turn <= turn)
-    } else {
-      prove game.found[count - 1..].count(made => made.turn <= turn) == 0
-      count_join(game.found[..count - 1], game.found[count - 1..], made => made.turn <= turn)
-    }
+  if gates.missing(game.tree, era) == 0 and not game.is_open(era) and era > 0 {
+    if game.is_open(era - 1) { one_comes_first(game, era) } else { no_dead_ends(game, era - 1) }
   }
 }

@@ -1,5 +1,5 @@
 // When an era opens, and how far it is from ever opening.
-import ./tree { Tree }
+import ./tree { Tech, Tree }
 
 // How many discoveries a player needs to enter an era. Eras open in order, so an earlier gate
 // counts if it's the higher one.
@@ -39,4 +39,11 @@ pub fn missing(tree: Tree, era: Size) -> Size {
   }
 
   most
+}
+
+// Each new card in the first era takes one off the number, so it takes just that many to reach 0.
+pub proof fn a_new_card_counts_once(before: Tree, after: Tree, card: Tech, era: Size) {
+  require after.eras == before.eras and era < before.eras.size
+  require after.techs.values() == before.techs.values() + [card] and card.era == 0
+  claim missing(after, era) == max(missing(before, era) - 1, 0)
 }

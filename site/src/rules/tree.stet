@@ -112,6 +112,12 @@ pub fn Tree.unused_id(self) -> Id {
 }
 
 pub fn Tree.add_tech(edit self, id: Id, name: Name, era: Size, cost: Cost, bonus: Bonus) {
+  claim succeeds == (era < @eras.size and not (old @techs).has(id) and old @techs.size < max_techs)
+  claim @eras == old @eras
+  claim if succeeds {
+    @techs.values() == (old @techs).values() + [Tech { id, name, era, cost, bonus }]
+  }
+
   if era >= @eras.size { fail Refusal.no_such_era }
   if @techs.has(id) { fail Refusal.id_taken }
   if @techs.size >= max_techs { fail Refusal.too_many_techs }
