@@ -126,6 +126,14 @@ pub fn Game.can_research(self, id: Id) -> Bool {
   not @has(id) and @is_open(tech.era) and tech.needs.all(need => @has(need))
 }
 
+// The aim is a card on offer, and is none only if there's no such card.
+pub spec fn Game.is_sensible(self, aim: Id?) -> Bool {
+  match aim {
+    some(id) => @can_research(id)
+    none => every id, _ in @tree.techs { not @can_research(id) }
+  }
+}
+
 // Collects the income, and then buys `aim` if it can be researched and paid for.
 pub fn Game.take_turn(edit self, aim: Id?) {
   claim @turns.size == old @turns.size + 1 and @turns[..@turns.size - 1] == old @turns

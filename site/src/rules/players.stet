@@ -1,7 +1,9 @@
 // The simulated players, and how each one picks what to research.
+part proofs/players
+
 import ./design { Design }
 import ./game { Game }
-import ./tree { Id, Tech }
+import ./tree { Group, Id, Tech, Tree }
 
 pub table Player | label: Str | habit: Str {
   thrifty        | "Thrifty"  | "Always buys the cheapest card on offer."
@@ -34,9 +36,32 @@ pub spec fn is_game_of(game: Game, design: Design) -> Bool {
 pub fn play_all(design: Design) -> List<Run> {
   claim are_runs_of(result, design)
 
-  tree = design.tree
-  lineages = Map.of(tree.techs.keys(), id => (id, Set.of(tree.lineage(id))))
-  routes = tree.cards().map(tech => {
+  (routes, lineages) = (first_routes(design.tree), all_lineages(design.tree))
+  var runs = List<Run>()
+  for i, player in Player.all {
+    invariant runs.size == i
+      and every j, run in runs { run.player == Player.all[j] and is_game_of(run.game, design) }
+
+    runs.push(Run { player, game: play(design, player, routes, lineages) })
+  }
+
+  runs
+}
+
+fn all_lineages(tree: Tree) -> Lineages {
+  claim are_lineages(result, tree)
+
+  var lineages = Lineages()
+  for id, _ in tree.techs { lineages[id] = Set.of(tree.lineage(id)) }
+  lineages
+}
+
+fn first_routes(tree: Tree) -> List<Route> {
+  claim every game: Game {
+    if identical(game.tree, tree) and game.found.is_empty() { are_routes(result, game) }
+  }
+
+  tree.cards().map(tech => {
     steps = tree.lineage(tech.id)
     Route {
       id: tech.id,
@@ -45,21 +70,28 @@ pub fn play_all(design: Design) -> List<Run> {
       bonus: steps.sum(id => tree.techs[id].bonus),
     }
   })
-
-  Player.all.map(player => Run { player, game: play(design, player, routes, lineages) })
 }
 
 // A player makes up its mind after each discovery, and saves until it can pay.
 fn play(design: Design, player: Player, take routes: List<Route>, lineages: Lineages) -> Game {
+  proved require are_lineages(lineages, design.tree)
+    and are_routes(routes, Game(design.tree, design.income))
   claim is_game_of(result, design)
 
   goal = design.goal_card()?.id
   var game = Game(design.tree, design.income)
   var aim = choose(player, game, routes, lineages, goal)
   for _ in 0..design.turns {
+    invariant identical(game.tree, design.tree)
+      and are_routes(routes, game)
+      and game.is_sensible(aim)
+
+    spec before = game
+    spec old_routes = routes
     game.take_turn(aim)
     if aim is some(id) and game.has(id) {
       shorten(edit routes, design.tree.techs[id], lineages)
+      proof routes_follow(before, game, old_routes, routes, id, lineages)
       aim = choose(player, game, routes, lineages, goal)
     }
   }
@@ -69,6 +101,8 @@ fn play(design: Design, player: Player, take routes: List<Route>, lineages: Line
 
 // Takes a discovery off every route that it was on.
 fn shorten(edit routes: List<Route>, found: Tech, lineages: Lineages) {
+  claim is_shortened(old routes, routes, found, lineages)
+
   routes.retain(route => route.id != found.id)
   for edit route in routes {
     if lineages[route.id].has(found.id) {
@@ -82,6 +116,16 @@ fn shorten(edit routes: List<Route>, found: Tech, lineages: Lineages) {
 // no way to make for it yet, it picks the cheapest of all. The routes are in the board's order, so
 // a tie goes to the card that comes first.
 fn choose(player: Player, game: Game, routes: [Route], lineages: Lineages, goal: Id?) -> Id? {
+  proved require are_routes(routes, game)
+  claim game.is_sensible(result)
+
+  prove every route in routes {
+    game.can_research(route.id)
+      == (game.is_open(route.era) and route.cost == game.tree.techs[route.id].cost)
+  } by {
+    costs_only_itself(game, route.id, game.tree.lineage(route.id))
+  }
+
   open = routes.filter(route => game.is_open(route.era))
   target = match player {
     :thrifty => none

@@ -173,7 +173,7 @@ pub fn Tree.remove_tech(edit self, id: Id) {
 // A technology, its prerequisites, their prerequisites, and so on.
 pub fn Tree.lineage(self, id: Id) -> List<Id> {
   require @techs.has(id)
-  claim result.has(id)
+  claim result.has(id) and result.size <= max_techs
   claim every member in result {
     @techs.has(member) and @techs[member].needs.all(need => result.has(need))
   }
@@ -188,12 +188,13 @@ pub fn Tree.lineage(self, id: Id) -> List<Id> {
   while visited < found.size {
     invariant found.size > 0 and found[0] == id and is_traced(@techs, found)
     invariant found.all_distinct(member => member) and found.all(member => @techs.has(member))
-    invariant 0 <= visited <= found.size
+    invariant 0 <= visited <= found.size <= max_techs
     invariant every i in 0..visited { @techs[found[i]].needs.all(need => found.has(need)) }
     decreases max_techs - visited
 
-    proof pigeonhole(found, member => member, @techs.keys())
+    proof pigeonhole(@techs[found[visited]].needs, need => need, @techs.keys())
     found.append(@techs[found[visited]].needs.filter(need => not found.has(need)))
+    proof pigeonhole(found, member => member, @techs.keys())
     visited += 1
   }
 
