@@ -134,6 +134,29 @@ pub spec fn Game.is_sensible(self, aim: Id?) -> Bool {
   }
 }
 
+// If the last turn bought nothing, then the player was saving for a card on offer that it couldn't
+// pay for, or else had nothing to research.
+pub spec fn Game.ends_trying(self) -> Bool {
+  if @turns.last() is some(last) and last.spent == 0 {
+    @is_sensible(last.aim) and if last.aim is some(id) { last.points < @tree.techs[id].cost }
+  }
+}
+
+// An era with none missing has opened, if there have been turns enough for the base income to pay
+// for every earlier card, and one more for each discovery that it needs.
+pub spec fn Game.opens_eras_in_time(self) -> Bool {
+  every era in 0..@tree.eras.size {
+    if gates.missing(@tree, era) == 0
+        and (@turns.size - gates.needed(@tree, era)) * @base_income >= cost_before(@tree, era) {
+      @is_open(era)
+    }
+  }
+}
+
+pub spec fn cost_before(tree: Tree, era: Int) -> Int {
+  tree.techs.values().sum(tech => if tech.era < era { tech.cost } else { 0 })
+}
+
 // Collects the income, and then buys `aim` if it can be researched and paid for.
 pub fn Game.take_turn(edit self, aim: Id?) {
   claim @turns.size == old @turns.size + 1 and @turns[..@turns.size - 1] == old @turns
@@ -150,14 +173,19 @@ pub fn Game.take_turn(edit self, aim: Id?) {
     @found == old @found and @turns[@turns.size - 1].spent == 0
   }
 
+  claim if old @is_sensible(aim) { @ends_trying() }
+  claim if old @is_sensible(aim) and old @keeps_pace() { @keeps_pace() }
+
   income = @base_income + @found.sum(made => made.tech.bonus)
   points = @points() + income
   if aim is some(id) and @can_research(id) and @tree.techs[id].cost <= points {
     tech = @tree.techs[id]
     @turns.push(Turn { income, aim, spent: tech.cost, points: points - tech.cost })
     @found.push(Discovery { tech, turn: @turns.size })
+    proof buying_keeps_pace(old self, self, id)
   } else {
     @turns.push(Turn { income, aim, spent: 0, points })
+    proof saving_keeps_pace(old self, self)
   }
 }
 

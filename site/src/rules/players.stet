@@ -2,7 +2,7 @@
 part proofs/players
 
 import ./design { Design }
-import ./game { Game }
+import ./game { Game, pace_opens_eras }
 import ./tree { Group, Id, Tech, Tree }
 
 pub table Player | label: Str | habit: Str {
@@ -30,6 +30,8 @@ pub spec fn is_game_of(game: Game, design: Design) -> Bool {
   identical(game.tree, design.tree)
     and game.base_income == design.income
     and game.turns.size == design.turns
+    and game.ends_trying()
+    and game.opens_eras_in_time()
 }
 
 // Plays the whole campaign once for each player.
@@ -85,6 +87,7 @@ fn play(design: Design, player: Player, take routes: List<Route>, lineages: Line
     invariant identical(game.tree, design.tree)
       and are_routes(routes, game)
       and game.is_sensible(aim)
+    invariant game.ends_trying() and game.keeps_pace()
 
     spec before = game
     spec old_routes = routes
@@ -96,6 +99,7 @@ fn play(design: Design, player: Player, take routes: List<Route>, lineages: Line
     }
   }
 
+  proof pace_opens_eras(game)
   game
 }
 
