@@ -24,10 +24,12 @@ pub type Game {
     saved = if i == 0 { 0 } else { @turns[i - 1].points }
     turn.spent <= saved + turn.income and turn.points == saved + turn.income - turn.spent
   }
-  // Each discovery is a card of the tree, and is paid for in full on a turn of its own.
+  // Each discovery is a card of the tree that the player chose, and is paid for in full on a turn
+  // of its own.
   claim every made in @found {
     @tree.techs.get(made.tech.id) == made.tech
       and 1 <= made.turn <= @turns.size
+      and @turns[made.turn - 1].aim == made.tech.id
       and @turns[made.turn - 1].spent == made.tech.cost
   }
   // Nothing else is paid for.

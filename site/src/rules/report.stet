@@ -3,7 +3,7 @@ import ./design { Design }
 import ./game { Game }
 import ./gates
 import ./players { Player, Run }
-import ./tree { Id, Tech }
+import ./tree { Id, Tech, Tree }
 
 // A stretch without a discovery. It starts after turn `from`, and ends on turn `to` with the
 // discovery of `aim`, or with the campaign. `aim` is none if there was nothing left to research.
@@ -37,7 +37,60 @@ pub type Report {
 }
   claim players.are_runs_of(@runs, @design)
   claim @eras.size == @design.tree.eras.size
-  claim every era, report in @eras { report.missing == gates.missing(@design.tree, era) }
+  claim every era, report in @eras { report.tells_of(@design.tree, era, @runs) }
+  // The unchosen cards are those that no player got, and each has the right reason.
+  claim every _, tech in @design.tree.techs {
+    @unchosen.any(card => card.tech == tech) == not @runs.any(run => run.game.has(tech.id))
+  }
+  claim every card in @unchosen {
+    @design.tree.techs.get(card.tech.id) == card.tech and card.is_explained_by(@runs)
+  }
+
+// It has the era's own missing number, and names just the players who skipped it or fell short.
+pub spec fn EraReport.tells_of(self, tree: Tree, era: Size, runs: [Run]) -> Bool {
+  era < tree.eras.size and @missing == gates.missing(tree, era) and every run in runs {
+    @skipped_by.has(run.player) == was_skipped(run.game, era) and every short: Int {
+      @fell_short.has((run.player, short))
+        == (@missing == 0 and short > 0 and run.game.found.size + short == gates.needed(tree, era))
+    }
+  }
+}
+
+// There was a turn by which the next era had opened, and none of this one's cards had been bought.
+pub spec fn was_skipped(game: Game, era: Int) -> Bool {
+  any turn: Size {
+    game.was_open(era + 1, turn)
+      and every made in game.found { made.tech.era != era or made.turn > turn }
+  }
+}
+
+// A player had the card's era and its prerequisites as this turn began.
+pub spec fn was_on_offer(game: Game, tech: Tech, turn: Int) -> Bool {
+  1 <= turn <= game.turns.size
+    and game.was_open(tech.era, turn - 1)
+    and every need in tech.needs { game.had(need, turn - 1) }
+}
+
+pub spec fn Unchosen.is_explained_by(self, runs: [Run]) -> Bool {
+  savers = runs.filter(run => run.game.turns.last()?.aim == @tech.id)
+  match @reason {
+    :era_shut => every run in runs { not run.game.was_open(@tech.era, run.game.turns.size) }
+    :never_offered => (any run in runs { run.game.was_open(@tech.era, run.game.turns.size) })
+      and every run in runs {
+        every turn: Int { not was_on_offer(run.game, @tech, turn) }
+      }
+    :passed_over(since) => savers.is_empty()
+      and (any run in runs { was_on_offer(run.game, @tech, since) })
+      and every run in runs {
+        every turn: Int { turn >= since or not was_on_offer(run.game, @tech, turn) }
+      }
+    :still_saving(player, lacking) => lacking > 0
+      and (any run in savers {
+        run.player == player and run.game.points() + lacking == @tech.cost
+      })
+      and every run in savers { run.game.points() + lacking <= @tech.cost }
+  }
+}
 
 pub fn Report.of(design: Design) -> Report {
   claim identical(result.design, design)
@@ -74,7 +127,8 @@ pub fn Report.why_unchosen(self, id: Id) -> Reason? {
 
 fn report_era(design: Design, runs: [Run], era: Size) -> EraReport {
   require era < design.tree.eras.size
-  claim result.missing == gates.missing(design.tree, era)
+  proved require players.are_runs_of(runs, design)
+  claim result.tells_of(design.tree, era, runs)
 
   missing = gates.missing(design.tree, era)
   needed = gates.needed(design.tree, era)
@@ -88,8 +142,12 @@ fn report_era(design: Design, runs: [Run], era: Size) -> EraReport {
 
 // A player skips an era by opening the next one before it has discovered anything in this one.
 fn has_skipped(game: Game, era: Size) -> Bool {
+  claim result == was_skipped(game, era)
+  claim never panics
+
   if era + 1 >= game.tree.eras.size { return false }
   left_on = game.opened_on(era + 1) else return false
+  prove game.was_open(era + 1, left_on)
   not game.found.any(made => made.tech.era == era and made.turn <= left_on)
 }
 
@@ -111,6 +169,11 @@ fn waits(run: Run) -> List<Wait> {
 fn last_aim(game: Game) -> Tech? { game.tree.techs.get(try game.turns.last()?.aim) }
 
 fn unchosen(cards: [Tech], runs: [Run]) -> List<Unchosen> {
+  proved require every run in runs {
+    run.game.ends_trying() and every tech in cards { run.game.tree.techs.get(tech.id) == tech }
+  }
+
+  claim every card in result { cards.has(card.tech) and card.is_explained_by(runs) }
   claim every tech in cards {
     result.any(card => card.tech == tech) == not runs.any(run => run.game.has(tech.id))
   }
@@ -120,6 +183,14 @@ fn unchosen(cards: [Tech], runs: [Run]) -> List<Unchosen> {
 }
 
 fn explain(tech: Tech, runs: [Run]) -> Reason {
+  proved require every run in runs {
+    run.game.ends_trying()
+      and run.game.tree.techs.get(tech.id) == tech
+      and not run.game.has(tech.id)
+  }
+
+  claim Unchosen { tech, reason: result }.is_explained_by(runs)
+
   savers = runs.filter(run => last_aim(run.game)?.id == tech.id)
   if savers.max_by(run => run.game.points()) is some(closest) {
     return :still_saving(closest.player, tech.cost - closest.game.points())
@@ -134,6 +205,14 @@ fn explain(tech: Tech, runs: [Run]) -> Reason {
 
 // The first turn on which a player had a card's era and all its prerequisites.
 fn offered_on(game: Game, tech: Tech) -> Int? {
+  require tech.era < game.tree.eras.size
+  claim every turn: Int {
+    was_on_offer(game, tech, turn) == (result is some(first) and first <= turn <= game.turns.size)
+  }
+
+  claim if result is some(first) { 1 <= first <= game.turns.size }
+  claim never panics
+
   var ready = try game.opened_on(tech.era)
   for need in tech.needs { ready = max(ready, try game.turn_of(need)) }
   if ready < game.turns.size { ready + 1 } else { none }
