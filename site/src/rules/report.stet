@@ -38,6 +38,11 @@ pub type Report {
   claim players.are_runs_of(@runs, @design)
   claim @eras.size == @design.tree.eras.size
   claim every era, report in @eras { report.tells_of(@design.tree, era, @runs) }
+  // Each wait that's marked is a real one of at least the limit, and every such wait is marked.
+  claim every wait in @long_waits {
+    wait.to - wait.from >= @design.long_wait and any run in @runs { wait.happened_in(run) }
+  }
+  claim every run in @runs { lists_waits_of(@long_waits, run, @design.long_wait) }
   // The unchosen cards are those that no player got, and each has the right reason.
   claim every _, tech in @design.tree.techs {
     @unchosen.any(card => card.tech == tech) == not @runs.any(run => run.game.has(tech.id))
@@ -54,6 +59,36 @@ pub spec fn EraReport.tells_of(self, tree: Tree, era: Size, runs: [Run]) -> Bool
         == (@missing == 0 and short > 0 and run.game.found.size + short == gates.needed(tree, era))
     }
   }
+}
+
+// It runs from a discovery or the start, to a discovery or the end, and has none in between.
+pub spec fn is_wait(game: Game, from: Int, to: Int) -> Bool {
+  from < to
+    and (from == 0 or any made in game.found { made.turn == from })
+    and (to == game.turns.size or any made in game.found { made.turn == to })
+    and every made in game.found { not (from < made.turn < to) }
+}
+
+pub spec fn lists_waits_of(listed: [Wait], run: Run, limit: Int) -> Bool {
+  every from: Int {
+    every to: Int {
+      if is_wait(run.game, from, to) and to - from >= limit {
+        any wait in listed {
+          wait.player == run.player and wait.from == from and wait.to == to
+        }
+      }
+    }
+  }
+}
+
+pub spec fn Wait.happened_in(self, run: Run) -> Bool {
+  @player == run.player
+    and is_wait(run.game, @from, @to)
+    and if @is_rewarded {
+      any made in run.game.found { made.turn == @to and made.tech == @aim }
+    } else {
+      (every made in run.game.found { made.turn < @to }) and run.game.is_sensible(@aim?.id)
+    }
 }
 
 // There was a turn by which the next era had opened, and none of this one's cards had been bought.
@@ -99,7 +134,7 @@ pub fn Report.of(design: Design) -> Report {
   Report {
     design,
     eras: List.filled_by(design.tree.eras.size, era => report_era(design, runs, era)),
-    long_waits: runs.flat_map(waits).filter(wait => wait.turns() >= design.long_wait),
+    long_waits: long_waits(runs, design.long_wait),
     unchosen: unchosen(design.tree.cards(), runs),
     runs,
   }
@@ -118,10 +153,22 @@ pub fn Report.game_of(self, player: Player) -> read Game {
 
 // The long wait that a player's discovery of this card ended, if there was one.
 pub fn Report.wait_for(self, player: Player, id: Id) -> Wait? {
+  claim if result is some(wait) {
+    @long_waits.has(wait) and wait.player == player and wait.to == @game_of(player).turn_of(id)
+  }
+
   @long_waits.first_where(wait => wait.player == player and wait.is_rewarded and wait.aim?.id == id)
 }
 
 pub fn Report.why_unchosen(self, id: Id) -> Reason? {
+  claim if @design.tree.techs.get(id) is some(tech) {
+    match result {
+      some(reason) =>
+        Unchosen { tech, reason }.is_explained_by(@runs) and not @runs.any(run => run.game.has(id))
+      none => @runs.any(run => run.game.has(id))
+    }
+  }
+
   @unchosen.first_where(card => card.tech.id == id)?.reason
 }
 
@@ -151,10 +198,48 @@ fn has_skipped(game: Game, era: Size) -> Bool {
   not game.found.any(made => made.tech.era == era and made.turn <= left_on)
 }
 
+fn long_waits(runs: [Run], limit: Int) -> List<Wait> {
+  proved require every run in runs { run.game.ends_trying() }
+  claim every wait in result {
+    wait.to - wait.from >= limit and any run in runs { wait.happened_in(run) }
+  }
+
+  claim every run in runs { lists_waits_of(result, run, limit) }
+
+  var long = List<Wait>()
+  for at, run in runs {
+    invariant every done in runs[..at] { lists_waits_of(long, done, limit) }
+    invariant every wait in long {
+      wait.to - wait.from >= limit and any other in runs { wait.happened_in(other) }
+    }
+
+    long.append(waits(run).filter(wait => wait.turns() >= limit))
+  }
+
+  long
+}
+
 fn waits(run: Run) -> List<Wait> {
+  claim if run.game.ends_trying() {
+    every wait in result { wait.happened_in(run) }
+  }
+
+  claim lists_waits_of(result, run, 1)
+
   Run { player, game } = run
   var all = List<Wait>(), from = 0
-  for made in game.found {
+  for at, made in game.found {
+    invariant all.size == at and from == if at == 0 { 0 } else { game.found[at - 1].turn }
+    invariant every i, wait in all {
+      wait == Wait {
+        player,
+        from: if i == 0 { 0 } else { game.found[i - 1].turn },
+        to: game.found[i].turn,
+        aim: game.found[i].tech,
+        is_rewarded: true,
+      }
+    }
+
     all.push(Wait { player, from, to: made.turn, aim: made.tech, is_rewarded: true })
     from = made.turn
   }

@@ -54,6 +54,19 @@ proof fn routes_follow(
   } by {
     one_step_less(before, after, before.tree.lineage(other), id)
   }
+
+  kept = old_routes.filter(route => route.id != id)
+  prove every i, route in routes {
+    route.id == kept[i].id and old_routes.has(kept[i]) and route.id != id
+  }
+
+  prove every other, _ in before.tree.techs {
+    after.has(other) or any route in kept { route.id == other }
+  }
+
+  prove every other, _ in before.tree.techs {
+    after.has(other) or any route in routes { route.id == other }
+  }
 }
 
 proof fn one_step_less(before: Game, after: Game, steps: [Id], id: Id) {
