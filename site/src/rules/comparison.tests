@@ -1,5 +1,5 @@
 import ./edits { Edit }
-import ./helpers { campaign, three_eras }
+import ./helpers { Few, Several, Sketch, campaign, three_eras }
 
 // At 3 points a turn, Thrifty finds Fire on turn 4, Song on 8, Kilns on 13 and Bronze on 20.
 fn after(change: Edit) -> Comparison {
@@ -28,4 +28,27 @@ test "a deleted card's discoveries are lost, and a new card's are gained" {
 test "the cards that came along count as moved, but those of a removed era don't" {
   expect after(:move(3, 0, none)).moved().map(tech => tech.name) == ["Kilns", "Bronze"]
   expect after(:remove_era(1)).moved().is_empty()
+}
+
+test "undoing an edit would shift every discovery back" (sketch: Sketch, id: Several, era: Few) {
+  design = campaign(sketch.playable_tree(), 2, 20)
+  if not design.tree.techs.has(id) { return }
+  (before, after) = (Report.of(design), Report.of(edits.apply(design, :move(id, era, none))))
+  (there, back) = (Comparison { before, after }, Comparison { before: after, after: before })
+  Tally { sooner, later, gained, lost } = there.tally()
+  expect back.tally() == Tally { sooner: later, later: sooner, gained: lost, lost: gained }
+  expect gained - lost
+    == after.runs.sum(run => run.game.found.size) - before.runs.sum(run => run.game.found.size)
+  for run in before.runs {
+    for made in run.game.found {
+      expect after.game_of(run.player).turn_of(made.tech.id)
+        == match there.of_card(run.player, made.tech.id) {
+          :same => some(made.turn)
+          :sooner(turns) => some(made.turn - turns)
+          :later(turns) => some(made.turn + turns)
+          :lost => none
+          :gained => panic("it had been discovered before")
+        }
+    }
+  }
 }

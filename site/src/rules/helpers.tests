@@ -51,3 +51,15 @@ pub fn Sketch.tree(self) -> Tree {
 pub fn campaign(tree: Tree, income: Int, turns: Int) -> Design {
   Design { title: "Test", income, turns, long_wait: 5, tree }
 }
+
+// A sketch's gates are mostly too high to pass. These ask for no more than one over the cards
+// before them, so its games get through several eras, and may skip or fall short of some.
+pub fn Sketch.playable_tree(self) -> Tree {
+  var made = @tree()
+  for era in 1..made.eras.size {
+    earlier = made.techs.values().count(tech => tech.era < era)
+    made.set_gate(era, made.eras[era].opens_at % (earlier + 2))
+  }
+
+  made
+}

@@ -75,7 +75,18 @@ fn model_aim(design: Design, player: Player, owned: [Id]) -> Tech? {
 }
 
 test "the players agree with a slow model" (sketch: Sketch, extra_income: Few, goal: Several?) {
-  design = Design { ..campaign(sketch.tree(), 1 + extra_income, 30), goal }
+  expect_as_modeled(Design { ..campaign(sketch.tree(), 1 + extra_income, 30), goal })
+}
+
+test "they also agree on boards whose later eras open" (
+  sketch: Sketch,
+  extra_income: Few,
+  goal: Several?,
+) {
+  expect_as_modeled(Design { ..campaign(sketch.playable_tree(), 1 + extra_income, 30), goal })
+}
+
+fn expect_as_modeled(design: Design) {
   for run in play_all(design) {
     var owned = List<Id>(), points = 0, income: Int = design.income
     for turn in 1..=30 {

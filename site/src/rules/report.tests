@@ -1,4 +1,4 @@
-import ./helpers { Sketch, campaign, three_eras }
+import ./helpers { Few, Several, Sketch, campaign, three_eras }
 import ./tree { Era, Tree }
 
 fn thrifty_waits(report: Report) -> List<(Int, Int, Text, Bool)> {
@@ -67,4 +67,95 @@ test "the waits cover the whole campaign, and whoever is still saving lacks some
 test "a card whose prerequisite comes on the last turn was never on offer" {
   // Everyone finds Fire on turn 4, which opens Kilns' era too.
   expect Report.of(campaign(three_eras(), 3, 4)).why_unchosen(2) == :never_offered
+}
+
+// A slow model, which reads only the ledger. `owned[n]` is what the player had after n turns.
+data Replay { player: Player, owned: List<List<Id>>, last_aim: Id?, points: Int }
+
+fn Replay.of(run: Run) -> Replay {
+  var owned: List<List<Id>> = [[]], so_far = List<Id>()
+  for turn in run.game.turns {
+    if turn.spent > 0 and turn.aim is some(id) { so_far.push(id) }
+    owned.push(so_far)
+  }
+
+  last = run.game.turns[run.game.turns.size - 1]
+  Replay { player: run.player, owned, last_aim: last.aim, points: last.points }
+}
+
+fn Replay.at_end(self) -> List<Id> { @owned[@owned.size - 1] }
+
+fn Replay.opening(self, tree: Tree, era: Int) -> Int? {
+  if era == tree.eras.size { return none }
+  @owned.find_where(ids => tree.eras[..era + 1].all(gate => ids.size >= gate.opens_at))
+}
+
+fn Replay.first_offer(self, tree: Tree, tech: Tech) -> Int? {
+  for turn in try @opening(tree, tech.era) + 1..@owned.size {
+    if tech.needs.all(need => @owned[turn - 1].has(need)) { return turn }
+  }
+
+  none
+}
+
+fn model_reason(tree: Tree, tech: Tech, replays: [Replay]) -> Reason? {
+  if replays.any(replay => replay.at_end().has(tech.id)) { return none }
+  savers = replays.filter(replay => replay.last_aim == tech.id)
+  if savers.sorted_by(saver => -saver.points).first() is some(richest) {
+    return :still_saving(richest.player, tech.cost - richest.points)
+  }
+
+  offers = replays.filter_map(replay => replay.first_offer(tree, tech))
+  if offers.min() is some(turn) { return :passed_over(turn) }
+  if replays.all(replay => replay.opening(tree, tech.era) is none) {
+    :era_shut
+  } else {
+    :never_offered
+  }
+}
+
+test "the findings agree with a slow reading of the ledgers" (
+  sketch: Sketch,
+  extra_income: Few,
+  length: Several,
+  goal: Several?,
+) {
+  tree = sketch.playable_tree()
+  report = Report.of(Design { ..campaign(tree, 1 + extra_income, 1 + length * 3), goal })
+  replays = report.runs.map(Replay.of)
+  for era, found in report.eras {
+    var skipped_by = List<Player>(), fell_short = List<(Player, Int)>()
+    for replay in replays {
+      opening = replay.opening(tree, era)
+      expect report.game_of(replay.player).opened_on(era) == opening
+      if replay.opening(tree, era + 1) is some(turn)
+          and replay.owned[turn].all(id => tree.techs[id].era != era) {
+        skipped_by.push(replay.player)
+      }
+
+      if opening is none and found.missing == 0 {
+        highest = tree.eras[..era + 1].map(gate => gate.opens_at).max() else 0
+        fell_short.push((replay.player, highest - replay.at_end().size))
+      }
+    }
+
+    expect found.skipped_by == skipped_by and found.fell_short == fell_short
+  }
+
+  expect report.unchosen == tree.cards().filter_map(tech => {
+    Unchosen { tech, reason: try model_reason(tree, tech, replays) }
+  })
+}
+
+test "a discovery is marked with its wait just when that was long" (sketch: Sketch, limit: Few) {
+  report = Report.of(Design { ..campaign(sketch.playable_tree(), 3, 25), long_wait: 1 + limit })
+  for Run { player, game } in report.runs {
+    var previous = 0
+    for made in game.found {
+      waited = made.turn - previous
+      marked = report.wait_for(player, made.tech.id)
+      expect marked?.turns() == if waited > limit { some(waited) } else { none }
+      previous = made.turn
+    }
+  }
 }
