@@ -1,5 +1,5 @@
 import ./edits { Edit }
-import ./helpers { Few, Several, Sketch, campaign, three_eras }
+import ./helpers { Few, Several, busy_tree, campaign, three_eras }
 
 // At 3 points a turn, Thrifty finds Fire on turn 4, Song on 8, Kilns on 13 and Bronze on 20.
 fn after(change: Edit) -> Comparison {
@@ -30,8 +30,8 @@ test "the cards that came along count as moved, but those of a removed era don't
   expect after(:remove_era(1)).moved().is_empty()
 }
 
-test "undoing an edit would shift every discovery back" (sketch: Sketch, id: Several, era: Few) {
-  design = campaign(sketch.playable_tree(), 2, 20)
+test "undoing an edit would shift every discovery back" (seed: Int, id: Several, era: Few) {
+  design = campaign(busy_tree(seed), 2, 20)
   if not design.tree.techs.has(id) { return }
   (before, after) = (Report.of(design), Report.of(edits.apply(design, :move(id, era, none))))
   (there, back) = (Comparison { before, after }, Comparison { before: after, after: before })

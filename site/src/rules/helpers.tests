@@ -1,4 +1,5 @@
 // Trees for the tests of the rules.
+import random
 import ./design { Design }
 import ./tree { Era, Tree }
 
@@ -52,13 +53,23 @@ pub fn campaign(tree: Tree, income: Int, turns: Int) -> Design {
   Design { title: "Test", income, turns, long_wait: 5, tree }
 }
 
-// A sketch's gates are mostly too high to pass. These ask for no more than one over the cards
-// before them, so its games get through several eras, and may skip or fall short of some.
-pub fn Sketch.playable_tree(self) -> Tree {
-  var made = @tree()
+// Most sketches have few cards, or gates that are too high to pass. These boards have ten cards,
+// and gates that ask for at most one more than there is, so the players part ways on them.
+pub fn busy_tree(seed: Int) -> Tree {
+  var dice = random.new(seed), made = Tree("First")
+  for _ in 0..3 { made.add_era(Era { name: "Later" }) }
+  for id in 0..10 {
+    made.add_tech(id, "Tech {id}", dice.below(4), 1 + dice.below(10) * 3, dice.below(4))
+    made.reorder(id, dice.below(10))
+  }
+
+  for _ in 0..14 {
+    (id, need) = (dice.below(10), dice.below(10))
+    if made.can_link(id, need) { made.link(id, need) }
+  }
+
   for era in 1..made.eras.size {
-    earlier = made.techs.values().count(tech => tech.era < era)
-    made.set_gate(era, made.eras[era].opens_at % (earlier + 2))
+    made.set_gate(era, dice.below(made.techs.values().count(tech => tech.era < era) + 2))
   }
 
   made

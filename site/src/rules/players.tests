@@ -1,5 +1,5 @@
 import ./gates
-import ./helpers { Few, Several, Sketch, campaign, three_eras }
+import ./helpers { Few, Several, Sketch, busy_tree, campaign, three_eras }
 import ./tree { Era, Tree }
 
 fn history(run: Run) -> Text {
@@ -79,11 +79,11 @@ test "the players agree with a slow model" (sketch: Sketch, extra_income: Few, g
 }
 
 test "they also agree on boards whose later eras open" (
-  sketch: Sketch,
+  seed: Int,
   extra_income: Few,
   goal: Several?,
 ) {
-  expect_as_modeled(Design { ..campaign(sketch.playable_tree(), 1 + extra_income, 30), goal })
+  expect_as_modeled(Design { ..campaign(busy_tree(seed), 1 + extra_income, 30), goal })
 }
 
 fn expect_as_modeled(design: Design) {

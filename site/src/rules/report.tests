@@ -1,4 +1,4 @@
-import ./helpers { Few, Several, Sketch, campaign, three_eras }
+import ./helpers { Few, Several, Sketch, busy_tree, campaign, three_eras }
 import ./tree { Era, Tree }
 
 fn thrifty_waits(report: Report) -> List<(Int, Int, Text, Bool)> {
@@ -115,12 +115,12 @@ fn model_reason(tree: Tree, tech: Tech, replays: [Replay]) -> Reason? {
 }
 
 test "the findings agree with a slow reading of the ledgers" (
-  sketch: Sketch,
+  seed: Int,
   extra_income: Few,
   length: Several,
   goal: Several?,
 ) {
-  tree = sketch.playable_tree()
+  tree = busy_tree(seed)
   report = Report.of(Design { ..campaign(tree, 1 + extra_income, 1 + length * 3), goal })
   replays = report.runs.map(Replay.of)
   for era, found in report.eras {
@@ -147,8 +147,8 @@ test "the findings agree with a slow reading of the ledgers" (
   })
 }
 
-test "a discovery is marked with its wait just when that was long" (sketch: Sketch, limit: Few) {
-  report = Report.of(Design { ..campaign(sketch.playable_tree(), 3, 25), long_wait: 1 + limit })
+test "a discovery is marked with its wait just when that was long" (seed: Int, limit: Few) {
+  report = Report.of(Design { ..campaign(busy_tree(seed), 3, 25), long_wait: 1 + limit })
   for Run { player, game } in report.runs {
     var previous = 0
     for made in game.found {
