@@ -39,6 +39,9 @@ pub fn apply(take design: Design, change: Edit) -> Design {
     }
   }
 
+  // The same goes for the gates and the campaign's numbers.
+  claim if succeeds { has_edited_numbers(old design, result, change) }
+
   match change {
     :move(id, era, above) => {
       design.tree.move(id, era)
@@ -98,7 +101,18 @@ spec fn is_edited(was: Tech, now: Tech, change: Edit) -> Bool {
   }
 }
 
+spec fn has_edited_numbers(was: Design, now: Design, change: Edit) -> Bool {
+  now.income == (if change is :set_income(income) { income } else { was.income })
+    and now.turns == (if change is :set_turns(turns) { turns } else { was.turns })
+    and now.long_wait == (if change is :set_long_wait(turns) { turns } else { was.long_wait })
+    and (change is :remove_era(_) or every at, era in was.tree.eras {
+      now.tree.eras.get(at)?.opens_at
+        == if change is :set_gate(gate, opens_at) and gate == at { opens_at } else { era.opens_at }
+    })
+}
+
 fn set_needs(edit tree: Tree, id: Id, needs: [Id]) {
+  claim tree.eras == old tree.eras
   claim every other, was in old tree.techs {
     tree.techs.get(other) is some(now)
       and now == Tech { ..was, needs: now.needs }

@@ -1,5 +1,6 @@
 // The design as the browser keeps it. Each file that's made here is sound, like any that
 // `DesignFile.of` makes, and a sound file can always be read back.
+import json
 import ./design { Design }
 import ./design_file { DesignFile }
 import ./edits { Edit }
@@ -8,6 +9,11 @@ import ./tree { Id }
 // What's in the browser's storage may have been written by anyone.
 pub fn from_text(text: Str) -> DesignFile? {
   claim if result is some(file) { file.is_sound() }
+  claim every design: Design {
+    if json.means(text, DesignFile.of(design)) {
+      result is some(file) and if design_in(file) returns loaded { loaded.is_same_board(design) }
+    }
+  }
 
   DesignFile.of(design_file.parse(text) catch _ { return none })
 }
