@@ -124,6 +124,12 @@ pub fn Game.opened_on(self, era: Size) -> Int? {
 }
 
 pub fn Game.can_research(self, id: Id) -> Bool {
+  claim result
+    == (@tree.techs.get(id) is some(card)
+      and not @had(id, @turns.size)
+      and @was_open(card.era, @turns.size)
+      and every need in card.needs { @had(need, @turns.size) })
+
   tech = @tree.techs.get(id) else return false
   not @has(id) and @is_open(tech.era) and tech.needs.all(need => @has(need))
 }
@@ -175,6 +181,7 @@ pub fn Game.take_turn(edit self, aim: Id?) {
     @found == old @found and @turns[@turns.size - 1].spent == 0
   }
 
+  // These carry a player that keeps trying through to `opens_eras_in_time`.
   claim if old @is_sensible(aim) { @ends_trying() }
   claim if old @is_sensible(aim) and old @keeps_pace() { @keeps_pace() }
 

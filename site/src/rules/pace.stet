@@ -21,10 +21,8 @@ pub fn spans(game: Game) -> List<Span> {
   var openings = List<Int>()
   for era in 0..game.tree.eras.size {
     invariant openings.size == era and every i, turn in openings { game.opened_on(i) == turn }
-    invariant every i in 1..era { openings[i - 1] <= openings[i] }
 
     turn = game.opened_on(era) else break
-    prove game.was_open(era, turn) and (era == 0 or game.was_open(era - 1, turn))
     openings.push(turn)
   }
 

@@ -26,6 +26,7 @@ pub spec fn are_runs_of(runs: [Run], design: Design) -> Bool {
     and every run in runs { is_game_of(run.game, design) }
 }
 
+// It was played on this tree, with this income, for all the turns, by a player who kept trying.
 pub spec fn is_game_of(game: Game, design: Design) -> Bool {
   identical(game.tree, design.tree)
     and game.base_income == design.income

@@ -51,82 +51,6 @@ pub type Report {
     @design.tree.techs.get(card.tech.id) == card.tech and card.is_explained_by(@runs)
   }
 
-// It has the era's own missing number, and names just the players who skipped it or fell short.
-pub spec fn EraReport.tells_of(self, tree: Tree, era: Size, runs: [Run]) -> Bool {
-  era < tree.eras.size and @missing == gates.missing(tree, era) and every run in runs {
-    @skipped_by.has(run.player) == was_skipped(run.game, era) and every short: Int {
-      @fell_short.has((run.player, short))
-        == (@missing == 0 and short > 0 and run.game.found.size + short == gates.needed(tree, era))
-    }
-  }
-}
-
-// It runs from a discovery or the start, to a discovery or the end, and has none in between.
-pub spec fn is_wait(game: Game, from: Int, to: Int) -> Bool {
-  from < to
-    and (from == 0 or any made in game.found { made.turn == from })
-    and (to == game.turns.size or any made in game.found { made.turn == to })
-    and every made in game.found { not (from < made.turn < to) }
-}
-
-pub spec fn lists_waits_of(listed: [Wait], run: Run, limit: Int) -> Bool {
-  every from: Int {
-    every to: Int {
-      if is_wait(run.game, from, to) and to - from >= limit {
-        any wait in listed {
-          wait.player == run.player and wait.from == from and wait.to == to
-        }
-      }
-    }
-  }
-}
-
-pub spec fn Wait.happened_in(self, run: Run) -> Bool {
-  @player == run.player
-    and is_wait(run.game, @from, @to)
-    and if @is_rewarded {
-      any made in run.game.found { made.turn == @to and made.tech == @aim }
-    } else {
-      (every made in run.game.found { made.turn < @to }) and run.game.is_sensible(@aim?.id)
-    }
-}
-
-// There was a turn by which the next era had opened, and none of this one's cards had been bought.
-pub spec fn was_skipped(game: Game, era: Int) -> Bool {
-  any turn: Size {
-    game.was_open(era + 1, turn)
-      and every made in game.found { made.tech.era != era or made.turn > turn }
-  }
-}
-
-// A player had the card's era and its prerequisites as this turn began.
-pub spec fn was_on_offer(game: Game, tech: Tech, turn: Int) -> Bool {
-  1 <= turn <= game.turns.size
-    and game.was_open(tech.era, turn - 1)
-    and every need in tech.needs { game.had(need, turn - 1) }
-}
-
-pub spec fn Unchosen.is_explained_by(self, runs: [Run]) -> Bool {
-  savers = runs.filter(run => run.game.turns.last()?.aim == @tech.id)
-  match @reason {
-    :era_shut => every run in runs { not run.game.was_open(@tech.era, run.game.turns.size) }
-    :never_offered => (any run in runs { run.game.was_open(@tech.era, run.game.turns.size) })
-      and every run in runs {
-        every turn: Int { not was_on_offer(run.game, @tech, turn) }
-      }
-    :passed_over(since) => savers.is_empty()
-      and (any run in runs { was_on_offer(run.game, @tech, since) })
-      and every run in runs {
-        every turn: Int { turn >= since or not was_on_offer(run.game, @tech, turn) }
-      }
-    :still_saving(player, lacking) => lacking > 0
-      and (any run in savers {
-        run.player == player and run.game.points() + lacking == @tech.cost
-      })
-      and every run in savers { run.game.points() + lacking <= @tech.cost }
-  }
-}
-
 pub fn Report.of(design: Design) -> Report {
   claim identical(result.design, design)
 
@@ -194,7 +118,6 @@ fn has_skipped(game: Game, era: Size) -> Bool {
 
   if era + 1 >= game.tree.eras.size { return false }
   left_on = game.opened_on(era + 1) else return false
-  prove game.was_open(era + 1, left_on)
   not game.found.any(made => made.tech.era == era and made.turn <= left_on)
 }
 
@@ -301,4 +224,82 @@ fn offered_on(game: Game, tech: Tech) -> Int? {
   var ready = try game.opened_on(tech.era)
   for need in tech.needs { ready = max(ready, try game.turn_of(need)) }
   if ready < game.turns.size { ready + 1 } else { none }
+}
+
+// The rest of this file says what each finding means, for the claims above.
+
+// It has the era's own missing number, and names just the players who skipped it or fell short.
+pub spec fn EraReport.tells_of(self, tree: Tree, era: Size, runs: [Run]) -> Bool {
+  era < tree.eras.size and @missing == gates.missing(tree, era) and every run in runs {
+    @skipped_by.has(run.player) == was_skipped(run.game, era) and every short: Int {
+      @fell_short.has((run.player, short))
+        == (@missing == 0 and short > 0 and run.game.found.size + short == gates.needed(tree, era))
+    }
+  }
+}
+
+// It runs from a discovery or the start, to a discovery or the end, and has none in between.
+pub spec fn is_wait(game: Game, from: Int, to: Int) -> Bool {
+  from < to
+    and (from == 0 or any made in game.found { made.turn == from })
+    and (to == game.turns.size or any made in game.found { made.turn == to })
+    and every made in game.found { not (from < made.turn < to) }
+}
+
+pub spec fn lists_waits_of(listed: [Wait], run: Run, limit: Int) -> Bool {
+  every from: Int {
+    every to: Int {
+      if is_wait(run.game, from, to) and to - from >= limit {
+        any wait in listed {
+          wait.player == run.player and wait.from == from and wait.to == to
+        }
+      }
+    }
+  }
+}
+
+pub spec fn Wait.happened_in(self, run: Run) -> Bool {
+  @player == run.player
+    and is_wait(run.game, @from, @to)
+    and if @is_rewarded {
+      any made in run.game.found { made.turn == @to and made.tech == @aim }
+    } else {
+      (every made in run.game.found { made.turn < @to }) and run.game.is_sensible(@aim?.id)
+    }
+}
+
+// There was a turn by which the next era had opened, and none of this one's cards had been bought.
+pub spec fn was_skipped(game: Game, era: Int) -> Bool {
+  any turn: Size {
+    game.was_open(era + 1, turn)
+      and every made in game.found { made.tech.era != era or made.turn > turn }
+  }
+}
+
+// A player had the card's era and its prerequisites as this turn began.
+pub spec fn was_on_offer(game: Game, tech: Tech, turn: Int) -> Bool {
+  1 <= turn <= game.turns.size
+    and game.was_open(tech.era, turn - 1)
+    and every need in tech.needs { game.had(need, turn - 1) }
+}
+
+pub spec fn Unchosen.is_explained_by(self, runs: [Run]) -> Bool {
+  savers = runs.filter(run => run.game.turns.last()?.aim == @tech.id)
+  match @reason {
+    :era_shut => every run in runs { not run.game.was_open(@tech.era, run.game.turns.size) }
+    :never_offered => (any run in runs { run.game.was_open(@tech.era, run.game.turns.size) })
+      and every run in runs {
+        every turn: Int { not was_on_offer(run.game, @tech, turn) }
+      }
+    :passed_over(since) => savers.is_empty()
+      and (any run in runs { was_on_offer(run.game, @tech, since) })
+      and every run in runs {
+        every turn: Int { turn >= since or not was_on_offer(run.game, @tech, turn) }
+      }
+    :still_saving(player, lacking) => lacking > 0
+      and (any run in savers {
+        run.player == player and run.game.points() + lacking == @tech.cost
+      })
+      and every run in savers { run.game.points() + lacking <= @tech.cost }
+  }
 }

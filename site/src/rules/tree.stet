@@ -75,6 +75,8 @@ pub fn Tree.new(first_era: Name) -> Tree {
 pub fn Tree.cards(self) -> List<Tech> {
   claim is_permutation(result, @techs.values())
   claim every i in 1..result.size { result[i - 1].era <= result[i].era }
+
+  // Cards that were added in this order stay in it, which is how a file keeps their places.
   claim if @is_in_order_added()
       and (every i in 1..@techs.size { @techs.values()[i - 1].era <= @techs.values()[i].era }) {
     result == @techs.values()
@@ -201,6 +203,7 @@ pub fn Tree.lineage(self, id: Id) -> List<Id> {
   found
 }
 
+// Each card after the first is a prerequisite of an earlier one.
 pub spec fn is_traced(techs: Map<Id, Tech>, ids: [Id]) -> Bool {
   every i in 1..ids.size {
     any j in 0..i { techs.has(ids[j]) and techs[ids[j]].needs.has(ids[i]) }
@@ -269,6 +272,7 @@ pub proof fn Tree.can_be_linked_as(self, whole: Tree, id: Id, need: Id) {
   claim @can_link(id, need)
 
   prove every group: Group { not would_be_circle(@techs, group.ids, id, need) } by {
+    // A circle in the part would be one in the whole.
     prove not is_circle(whole.techs, group.ids)
   }
 }

@@ -39,18 +39,11 @@ proof fn DesignFile.next_link_is_allowed(self, tree: Tree, at: Int, linked: Int)
       tree.can_link(tech.id, need) and not tech.needs[..linked].has(need)
     }
   } by {
-    prove every card in @technologies {
-      tree.techs[card.id].era == card.era
-        and tree.techs[card.id].needs.all(other => card.needs.has(other))
-    }
-
     prove every id, _ in tree.techs {
       any card in @technologies { card.id == id }
     }
 
-    prove tree.is_part_of(whole)
     prove whole.techs[tech.id] == tech and whole.techs.has(need)
-    prove tree.techs.has(need)
     tree.can_be_linked_as(whole, tech.id, need)
   }
 }

@@ -21,10 +21,8 @@ proof fn first_discoveries(game: Game, count: Size, turn: Int) {
   if 0 < count <= game.found.size {
     if game.found[count - 1].turn <= turn {
       prove game.found[..count].count(made => made.turn <= turn) == count
-      count_join(game.found[..count], game.found[count..], made => made.turn <= turn)
     } else {
       prove game.found[count - 1..].count(made => made.turn <= turn) == 0
-      count_join(game.found[..count - 1], game.found[count - 1..], made => made.turn <= turn)
     }
   }
 }
@@ -83,7 +81,6 @@ proof fn buying_keeps_pace(before: Game, after: Game, id: Id) {
   claim if before.keeps_pace() { after.keeps_pace() }
 
   cards = before.tree.techs.values()
-  prove every other: Id { after.has(other) == (other == id or before.has(other)) }
   if cards.find_where(tech => tech.id == id) is some(at) {
     sum_differs_at(
       cards,
@@ -101,7 +98,6 @@ proof fn saving_keeps_pace(before: Game, after: Game) {
   require after.turns[before.turns.size].spent == 0
   claim if before.keeps_pace() and after.ends_trying() { after.keeps_pace() }
 
-  prove after.cost_so_far() == before.cost_so_far()
   prove every era in 0..after.tree.eras.size {
     if after.ends_trying() and gates.missing(after.tree, era) == 0 and not after.is_open(era) {
       after.cost_so_far() + after.points() <= cost_before(after.tree, era)
@@ -116,28 +112,9 @@ proof fn saving_keeps_pace(before: Game, after: Game) {
 proof fn all_are_earlier(game: Game, era: Size, aim: Id) {
   require era < game.tree.eras.size and not game.is_open(era) and game.can_research(aim)
   claim game.cost_so_far() + game.tree.techs[aim].cost <= cost_before(game.tree, era)
-
-  cards = game.tree.techs.values()
-  prove every tech in cards {
-    if game.has(tech.id) or tech.id == aim { tech.era < era }
-  }
-
-  if cards.find_where(tech => tech.id == aim) is some(at) {
-    sum_differs_at(
-      cards,
-      at,
-      tech => if game.has(tech.id) or tech.id == aim { tech.cost } else { 0 },
-      tech => if game.has(tech.id) { tech.cost } else { 0 },
-    )
-  }
-
-  sum_le(
-    cards,
-    tech => if game.has(tech.id) or tech.id == aim { tech.cost } else { 0 },
-    tech => if tech.era < era { tech.cost } else { 0 },
-  )
 }
 
+// A shut era has fewer discoveries than it needs, so the rest of the turns were spent saving.
 pub proof fn pace_opens_eras(game: Game) {
   require game.keeps_pace()
   claim game.opens_eras_in_time()

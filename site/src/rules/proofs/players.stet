@@ -90,7 +90,6 @@ proof fn costs_only_itself(game: Game, id: Id, steps: [Id]) {
     == game.tree.techs[id].needs.all(need => game.has(need))
 
   prove cost_left(game, steps) == game.tree.techs[id].cost + cost_left(game, steps[1..])
-  prove (cost_left(game, steps[1..]) == 0) == steps[1..].all(step => game.has(step))
   prove not tree.is_circle(game.tree.techs, Group { ids: [id] }.ids)
 
   if game.tree.techs[id].needs.all(need => game.has(need)) {

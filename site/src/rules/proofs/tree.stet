@@ -22,6 +22,7 @@ proof fn trace_back(techs: Map<Id, Tech>, lineage: [Id], at: Int, trail: Group, 
   decreases at
 
   if at == 0 {
+    // The trail has reached the first card, so the new link closes it.
     prove would_be_circle(techs, trail.ids, id, lineage[0])
   } else if lineage[..at].find_where(
     other => techs.has(other) and techs[other].needs.has(lineage[at])
