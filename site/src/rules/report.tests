@@ -1,5 +1,5 @@
 import ./helpers { Few, Several, Sketch, busy_tree, campaign, three_eras }
-import ./tree { Era, Tree }
+import ./tree { Era, Tree, max_techs }
 
 fn thrifty_waits(report: Report) -> List<(Int, Int, Text, Bool)> {
   waits = report.long_waits.filter(wait => wait.player == :thrifty)
@@ -158,4 +158,24 @@ test "a discovery is marked with its wait just when that was long" (seed: Int, l
       previous = made.turn
     }
   }
+}
+
+// Each card needs the one before it, and has the largest bonus.
+fn longest_chain(cost: Int) -> Report {
+  var tree = Tree("Only")
+  for id in 0..max_techs {
+    tree.add_tech(id, "Tech {id}", 0, cost, 9999)
+    if id > 0 { tree.link(id, id - 1) }
+  }
+
+  Report.of(campaign(tree, 9999, 500))
+}
+
+test "the largest costs, bonuses and income are played without overflowing" {
+  // A hundred turns bring in 999,900, which is 99 short.
+  expect longest_chain(999_999).runs.all(run => run.game.turn_of(0) == 101)
+
+  // The card that's bought on turn n pays for the 500 - n turns after it, which makes 79,900 in
+  // all.
+  expect longest_chain(1).runs.all(run => run.game.points() == 9999 * (500 + 79_900) - 200)
 }
