@@ -39,6 +39,12 @@ pub fn apply(take design: Design, change: Edit) -> Design {
     }
   }
 
+  claim if succeeds {
+    every id, now in result.tree.techs {
+      (old design).tree.techs.has(id) or change == :add_tech(id, now.era)
+    }
+  }
+
   // The same goes for the gates and the campaign's numbers.
   claim if succeeds { has_edited_numbers(old design, result, change) }
 
@@ -105,14 +111,24 @@ spec fn has_edited_numbers(was: Design, now: Design, change: Edit) -> Bool {
   now.income == (if change is :set_income(income) { income } else { was.income })
     and now.turns == (if change is :set_turns(turns) { turns } else { was.turns })
     and now.long_wait == (if change is :set_long_wait(turns) { turns } else { was.long_wait })
-    and (change is :remove_era(_) or every at, era in was.tree.eras {
-      now.tree.eras.get(at)?.opens_at
-        == if change is :set_gate(gate, opens_at) and gate == at { opens_at } else { era.opens_at }
-    })
+    and has_edited_gates(was.tree.eras, now.tree.eras, change)
+}
+
+spec fn has_edited_gates(was: [Era], now: [Era], change: Edit) -> Bool {
+  if change is :remove_era(removed) {
+    return now.size == was.size - 1 and every at in 1..now.size {
+      now[at].opens_at == was[if at < removed { at } else { at + 1 }].opens_at
+    }
+  }
+
+  now.size == was.size + (if change is :add_era { 1 } else { 0 }) and every at, era in was {
+    now[at].opens_at
+      == if change is :set_gate(gate, opens_at) and gate == at { opens_at } else { era.opens_at }
+  }
 }
 
 fn set_needs(edit tree: Tree, id: Id, needs: [Id]) {
-  claim tree.eras == old tree.eras
+  claim tree.eras == old tree.eras and tree.techs.keys() == (old tree.techs).keys()
   claim every other, was in old tree.techs {
     tree.techs.get(other) is some(now)
       and now == Tech { ..was, needs: now.needs }
