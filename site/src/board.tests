@@ -57,8 +57,8 @@ test "another tab's change shows here, and can't be erased by Undo" {
 test "a saved board that breaks the rules isn't loaded" {
   tab = open_tab("/")
   move_by_keys(tab, "Alchemy", ["right"])
-  saved = tab.stored(:local, "design") else panic("the move was saved")
-  tab.store(:local, "design", saved.replace(`"Pottery","era":0`, `"Pottery","era":3`))
+  saved = tab.stored(:unsent, "design") else panic("the move was saved")
+  tab.store(:unsent, "design", saved.replace(`"Pottery","era":0`, `"Pottery","era":3`))
   tab.reload()
   expect column(tab, "Ancient").has("Pottery") and column(tab, "Renaissance").has("Alchemy")
   expect tab.has_text(css(".impact"), "couldn't be read")

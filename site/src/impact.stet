@@ -11,7 +11,7 @@ pub view Impact() {
         <b>"{cause(change, outcome.is_preview)}: "</b>
         {effect(change.tally())}
       } else if workspace.is_saved_board_unreadable {
-        <b>"The board that was saved in this browser couldn't be read, so this is the sample."</b>
+        <b>"The board that was saved in this browser couldn't be read, so this isn't it."</b>
       } else {
         "Drag a card to another era to see what that does to the pace, or click it to edit it. Its four numbers are the turns on which the players got it."
       }

@@ -9,11 +9,17 @@ import ./rules/report { Report }
 import ./rules/saved
 import ./samples/samples { Sample }
 
-// Undo would erase what another tab has done, so a change from there ends the history.
+// Earlier versions of the page kept the board here. It's only read, and stands in until an edit.
+live former_store =
+  storage.slot("design", DesignFile.of(Sample.five_ages.design()), from_text: saved.from_text)
+
+// This area outlasts a crash. Undo would erase what another tab has done, so a change from there
+// ends the history.
 live store = storage.slot(
   "design",
-  DesignFile.of(Sample.five_ages.design()),
+  @former_store.value,
   from_text: saved.from_text,
+  area: :unsent,
   on.outside_change: forget_history(),
 )
 
@@ -24,7 +30,10 @@ pub var previous: Report? = none
 
 pub live design = saved.design_in(@store.value)
 pub live report = Report.of(@design)
-pub live is_saved_board_unreadable = @store.is_unreadable
+
+pub live is_saved_board_unreadable =
+  @store.is_unreadable or (@store.found is none and @former_store.is_unreadable)
+
 pub live can_undo = @history.can_undo()
 pub live can_redo = @history.can_redo()
 
