@@ -31,3 +31,15 @@ test "if an earlier version's board can't be read, the page says so until anothe
   expect not tab.has_text(css(".impact"), "couldn't be read")
   expect tab.stored(:local, "design") == "Half a board"
 }
+
+test "Undo in a tab that couldn't save doesn't erase what another has saved since" {
+  tab = open_tab("/")
+  tab.set_storage_full(true)
+  enter(tab, "Campaign title", "Unsaved")
+  tab.set_storage_full(false)
+  other = open_tab("/")
+  enter(other, "Campaign title", "Theirs")
+  tab.click("Undo")
+  other.reload()
+  expect other.value("Campaign title") == "Theirs"
+}
