@@ -1,5 +1,5 @@
-import test_tabs { css, open_blank_tab, open_tab }
-import ./helpers { enter }
+import test_tabs { BrowserTab, css, open_blank_tab, open_tab }
+import ./helpers { enter, start_from }
 import ./rules/design_file
 
 with test_tabs
@@ -42,4 +42,38 @@ test "Undo in a tab that couldn't save doesn't erase what another has saved sinc
   tab.click("Undo")
   other.reload()
   expect other.value("Campaign title") == "Theirs"
+}
+
+// Each way in which the page saves.
+type Step = edit_board | undo | redo | start_over
+
+fn perform(tab: BrowserTab, step: Step) {
+  match step {
+    :edit_board => enter(tab, "Base income", "7")
+    :undo => tab.press_in("Play", "ctrl+z")
+    :redo => tab.press_in("Play", "ctrl+shift+z")
+    :start_over => {
+      start_from(tab, "An empty board")
+      if tab.is_visible("Cancel") { tab.click("Cancel") }
+    }
+  }
+}
+
+test "a tab that has missed another's save never erases it without asking" {
+  set_time_limit(120s)
+  (step, could_save) = (each(Step.all), each(true, false))
+
+  // It shows an untouched sample, with a step to undo and one to redo.
+  tab = open_tab("/")
+  tab.set_storage_full(not could_save)
+  start_from(tab, "The Far Shore, with a locked era")
+  enter(tab, "Turns", "70")
+  tab.click("Undo")
+  tab.set_storage_full(false)
+
+  theirs = design_file.write(Design { ..Sample.five_ages.design(), title: "Theirs" })
+  tab.store(:unsent, "design", theirs, is_heard: not could_save)
+  perform(tab, step)
+  tab.reload()
+  expect tab.value("Campaign title") == "Theirs"
 }
