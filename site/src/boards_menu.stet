@@ -58,6 +58,7 @@ action switch_to(design: Design) {
   queue if running
 
   menus.close_popover()
+  workspace.catch_up()
   if has_own_work() {
     is_sure = await dialog.confirm(
       "Replace {workspace.design.title} with {design.title}?",

@@ -63,6 +63,9 @@ pub fn replace_with(other: Design) {
   @history.record(@store.change(file => replace(edit file, DesignFile.of(other))))
 }
 
+// Takes in another tab's save, if this one has missed it.
+pub fn catch_up() { @store.read_again() }
+
 pub fn forget_previous() { @previous = none }
 
 fn forget_history() {
@@ -71,13 +74,19 @@ fn forget_history() {
 }
 
 pub fn step_back() {
-  forget_previous()
   var file = copy @store.value
-  if @history.undo(edit file) { @store.set(file) }
+  if @history.undo(edit file) { step_to(file) }
 }
 
 pub fn step_forward() {
-  forget_previous()
   var file = copy @store.value
-  if @history.redo(edit file) { @store.set(file) }
+  if @history.redo(edit file) { step_to(file) }
+}
+
+// The history leads from the board that's shown, so it doesn't apply to one that another tab has
+// saved since.
+fn step_to(file: DesignFile) {
+  forget_previous()
+  shown = copy @store.value
+  @store.change(newest => if newest == shown { newest = file })
 }
