@@ -77,3 +77,15 @@ test "a tab that has missed another's save never erases it without asking" {
   tab.reload()
   expect tab.value("Campaign title") == "Theirs"
 }
+
+test "a replaced board can still be brought back after a long run of edits" {
+  set_time_limit(120s)
+  tab = open_tab("/")
+  enter(tab, "Campaign title", "Mine")
+  start_from(tab, "An empty board")
+  tab.click("Replace")
+  for turns in 101..=310 { enter(tab, "Turns", "{turns}") }
+  tab.focus("Play")
+  for _ in 0..211 { tab.press("ctrl+z") }
+  expect tab.value("Campaign title") == "Mine"
+}
