@@ -62,7 +62,7 @@ action switch_to(design: Design) {
   if has_own_work() {
     is_sure = await dialog.confirm(
       "Replace {workspace.design.title} with {design.title}?",
-      detail: "Undo can bring it back until you leave this page. To keep it, download it first.",
+      detail: "Undo can bring it back until you leave this page, or another tab changes the board. To keep it, download it first.",
       accept: "Replace",
       is_destructive: true,
     )

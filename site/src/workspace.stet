@@ -23,7 +23,8 @@ live store = storage.slot(
   on.outside_change: forget_history(),
 )
 
-var history = undo.History<DesignFile>.new(max_steps: 200)
+// No step is forgotten, since one may hold the only copy of a board that was replaced.
+var history = undo.History<DesignFile>.new(max_steps: Size.largest())
 
 // The report from before the last edit, for showing what that edit did.
 pub var previous: Report? = none
