@@ -89,3 +89,17 @@ test "a replaced board can still be brought back after a long run of edits" {
   for _ in 0..211 { tab.press("ctrl+z") }
   expect tab.value("Campaign title") == "Mine"
 }
+
+test "the browser asks before leaving, just while there's work that couldn't be saved" {
+  tab = open_tab("/")
+  tab.set_storage_full(true)
+  enter(tab, "Campaign title", "Unsaved")
+  tab.set_storage_full(false)
+  enter(tab, "Campaign title", "Saved after all")
+  tab.reload()
+  expect tab.browser_messages().is_empty()
+  tab.set_storage_full(true)
+  enter(tab, "Campaign title", "Unsaved")
+  tab.reload()
+  expect tab.browser_messages() == ["Leave site?"]
+}
