@@ -1,4 +1,5 @@
 // The design that's being worked on, which is saved in the browser, and its history.
+import router
 import storage
 import extra/undo
 import widgets/toasts
@@ -37,6 +38,12 @@ pub live is_saved_board_unreadable =
 
 pub live can_undo = @history.can_undo()
 pub live can_redo = @history.can_redo()
+
+task guard_unsaved_work {
+  run while @store.has_failed
+
+  await router.ask_before_leaving("This board couldn't be saved. Leave without downloading it?")
+}
 
 // Makes an edit as one step of the history. If it's refused, the designer is told why.
 pub fn make(change: Edit) -> ignorable Bool {
