@@ -114,3 +114,12 @@ test "a new bonus speeds up what comes after the card, and not the card itself" 
   expect tab.texts(css("[data-name=Pottery] .bonus")) == ["+15 a turn"]
   expect turns_on(tab, "Pottery").starts_with("3 ") and turns_on(tab, "Mining").starts_with("4 ")
 }
+
+test "a cost that's typed is kept when Escape closes the card" {
+  tab = open_tab("/")
+  tab.click("Edit Pottery")
+  tab.type("Cost", "17")
+  tab.press("escape")
+  expect tab.count(css(".inspector")) == 0
+  expect tab.texts(css("[data-name=Pottery] .cost")) == ["17 pts"]
+}
