@@ -1,5 +1,6 @@
 // The keyboard's shortcuts.
 import widgets/shortcuts { Command }
+import ./entries
 import ./help
 import ./playback
 import ./selection
@@ -20,7 +21,16 @@ pub fn run(action: Action) {
     :undo => workspace.step_back()
     :redo => workspace.step_forward()
     :play => playback.toggle()
-    :close_card => selection.close()
+    :close_card => close_card()
     :help => help.open()
   }
+}
+
+action close_card() {
+  skip if running
+
+  if selection.tech is none { return }
+  entries.finish()
+  await next_draw()
+  selection.close()
 }

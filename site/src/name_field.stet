@@ -1,5 +1,5 @@
-// A field for the name of a card, an era or the campaign. It reports a name only once it's entered,
-// so a half-typed one is never saved.
+// A field for the name of a card, an era or the campaign. It reports a name once it's entered or
+// left, so that renaming is one step to undo.
 import browser
 import unicode
 import ./rules/tree { Name }
