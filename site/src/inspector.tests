@@ -1,5 +1,5 @@
 import test_tabs { css, open_tab, role }
-import ./helpers { card, column, enter, turns_on }
+import ./helpers { card, column, enter, start_from, turns_on }
 
 with test_tabs
 
@@ -122,4 +122,15 @@ test "a cost that's typed is kept when Escape closes the card" {
   tab.press("escape")
   expect tab.count(css(".inspector")) == 0
   expect tab.texts(css("[data-name=Pottery] .cost")) == ["17 pts"]
+}
+
+test "the card that's the goal by default can be starred" {
+  tab = open_tab("/")
+  start_from(tab, "An empty board")
+  tab.click("Add a technology to First era")
+  tab.click(css(".inspector footer button:not(.danger)"))
+  tab.click("Add a technology to First era")
+  enter(tab, "Name", "Costlier")
+  enter(tab, "Cost", "90")
+  expect tab.texts(css(".tech:has(.goal) .name")) == ["New technology"]
 }
