@@ -1,5 +1,7 @@
 import test_tabs { css, open_tab, role }
-import ./helpers { card, column, enter, start_from, turns_on }
+import ./helpers { card, column, enter, open_file, start_from, turns_on }
+import ./rules/design_file
+import ./rules/helpers as trees { campaign, three_eras }
 
 with test_tabs
 
@@ -133,4 +135,14 @@ test "the card that's the goal by default can be starred" {
   enter(tab, "Name", "Costlier")
   enter(tab, "Cost", "90")
   expect tab.texts(css(".tech:has(.goal) .name")) == ["New technology"]
+}
+
+test "any card can be starred, and then stays the goal wherever it's moved" {
+  (name, era) = (each("Fire", "Song", "Bronze"), each("Stone", "Metal"))
+  tab = open_tab("/")
+  open_file(tab, design_file.write(campaign(three_eras(), 5, 20)))
+  tab.click("Edit {name}")
+  tab.click(css(".inspector footer button:not(.danger)"))
+  tab.type("Era", era)
+  expect tab.texts(css(".tech:has(.goal) .name")) == [name]
 }
