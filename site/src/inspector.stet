@@ -13,7 +13,7 @@ import ./workspace
 
 pub view Inspector(tech: Tech) {
   live tree = workspace.design.tree
-  live is_goal = outcome.goal == tech.id
+  live is_chosen_goal = workspace.design.goal == tech.id
 
   fn remove() {
     name = copy tech.name
@@ -63,9 +63,19 @@ pub view Inspector(tech: Tech) {
     <Prerequisites tech={tech}/>
     <Arrivals tech={tech}/>
     <footer>
-      <button class="small" disabled={@is_goal} on.click={workspace.make(:set_goal(tech.id))}>
+      <button
+        class="small"
+        disabled={@is_chosen_goal}
+        on.click={workspace.make(:set_goal(tech.id))}
+      >
         <Icon name={icons.star}/>
-        if @is_goal { "The Beeliner's goal" } else { "Beeline for this" }
+        if @is_chosen_goal {
+          "The Beeliner's goal"
+        } else if outcome.goal == tech.id {
+          "Keep as the goal"
+        } else {
+          "Beeline for this"
+        }
       </button>
       <button class="small ghost danger" on.click={remove()}>
         <Icon name={icons.trash_2}/>"Delete"
