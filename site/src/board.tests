@@ -1,5 +1,8 @@
 import test_tabs { css, open_tab }
-import ./helpers { card, column, hold_over, move_by_keys, open_board, turns_on }
+import ./helpers { card, column, hold_over, move_by_keys, open_board, open_file, turns_on }
+import ./rules/design { Design }
+import ./rules/design_file
+import ./rules/tree { Tree }
 
 with test_tabs
 
@@ -95,4 +98,24 @@ test "during a drag, the lines follow the cards that have made way" {
   // The Wheel has risen from row 6 to row 5, and War Elephants has dropped from row 5 to row 6.
   expect resting == "M92 545C100 545 100 445 108 445"
   expect tab.attribute(css(".wires g:nth-child(7) .line"), "d") == "M92 445C100 445 100 545 108 545"
+}
+
+test "a card that rich players passed over isn't called too dear for everyone" {
+  var tree = Tree("Only")
+  tree.add_tech(1, "Mine", 0, 1, 100)
+  tree.add_tech(2, "Song", 0, 2, 0)
+  tree.add_tech(3, "Wonder", 0, 50, 0)
+
+  // Only the Beeliner saves for the Wonder. The others have 101 points on turn 2, and buy Song.
+  tab = open_tab("/")
+  open_file(tab, design_file.write(Design {
+    title: "Rich",
+    income: 1,
+    turns: 2,
+    long_wait: 5,
+    tree,
+  }))
+
+  expect tab.texts(css(".lane[data-player=thrifty] .standing small")) == ["99 in hand"]
+  expect tab.texts(css(".verdict")) == ["Still being saved for"]
 }
