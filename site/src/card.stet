@@ -59,5 +59,5 @@ pub view Card(tech: Tech) {
 table verdict(reason: Reason) -> Str {
   :era_shut or :never_offered => "Never on offer"
   :passed_over(_)             => "Nobody chose this"
-  :still_saving(_, _)         => "Nobody could pay in time"
+  :still_saving(_, _)         => "Still being saved for"
 }

@@ -69,7 +69,7 @@ test "the cards show only what has happened by the chosen turn" {
   expect tab.count(css(".verdict")) == 0 and tab.count(css(".waited")) == 0
   tab.type("Turn", "90")
   expect tab.texts(css(".verdict"))
-    == ["Nobody chose this", "Nobody chose this", "Nobody could pay in time"]
+    == ["Nobody chose this", "Nobody chose this", "Still being saved for"]
   expect tab.texts(css(".tech:has(.waited) .name")) == ["Steel", "Gunpowder"]
 }
 
