@@ -1,4 +1,4 @@
-import test_tabs { css, open_tab }
+import test_tabs { css, open_tab, role, wait }
 import ./helpers { enter, turns_on }
 
 with test_tabs
@@ -18,4 +18,12 @@ test "a setting that's typed and left by a click elsewhere is kept" {
   tab.type("Base income", "15")
   tab.click("Edit Pottery")
   expect turns_on(tab, "Pottery").starts_with("1 1 1 ")
+}
+
+test "what a setting means is shown when the keys reach it" {
+  tab = open_tab("/")
+  tab.press_in("Base income", "tab")
+  wait(1s)
+  expect tab.texts(role(:tooltip))
+    == ["This many turns from one discovery to the next, or more, is marked"]
 }
