@@ -48,3 +48,11 @@ test "the largest board can be opened, edited, dragged and played" {
   tab.type("Turn", "1")
   expect turns_on(tab, "Tech 1").starts_with("1 ") and turns_on(tab, "Tech 2").starts_with("· ")
 }
+
+test "a control's tooltip is on the control itself, where the focus can open it" {
+  tab = open_tab("/")
+  wrapped = css("[data-tip] :is(input, select, button)")
+  expect tab.count(wrapped) == 0 and tab.count(css("button[data-tip]")) > 0
+  tab.click("Edit Pottery")
+  expect tab.count(wrapped) == 0
+}
