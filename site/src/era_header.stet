@@ -31,12 +31,13 @@ pub view EraHeader(index: Size, era: Era, report: EraReport) {
     if index == 0 {
       <p class="gate">"Open from the start"</p>
     } else {
-      <p class="gate" data-tip="Discoveries from all the earlier eras count">
+      <p class="gate">
         "Opens at"
         <input
           type="number"
           min="0"
           aria-label="Discoveries that open {era.name}"
+          data-tip="Discoveries from all the earlier eras count"
           value={era.opens_at}
           on.change={workspace.make(:set_gate(index, value))}
         />

@@ -5,29 +5,32 @@ pub view Settings() {
   live design = workspace.design
 
   <div class="settings">
-    <label data-tip="How long the campaign lasts">
+    <label>
       "Turns"
       <input
         type="number"
         min="1"
+        data-tip="How long the campaign lasts"
         value={@design.turns}
         on.change={workspace.make(:set_turns(value))}
       />
     </label>
-    <label data-tip="The points that each player gets a turn, before bonuses">
+    <label>
       "Base income"
       <input
         type="number"
         min="1"
+        data-tip="The points that each player gets a turn, before bonuses"
         value={@design.income}
         on.change={workspace.make(:set_income(value))}
       />
     </label>
-    <label data-tip="This many turns from one discovery to the next, or more, is marked">
+    <label>
       "Long wait"
       <input
         type="number"
         min="1"
+        data-tip="This many turns from one discovery to the next, or more, is marked"
         value={@design.long_wait}
         on.change={workspace.make(:set_long_wait(value))}
       />
