@@ -1,4 +1,5 @@
 import test_tabs { BrowserTab, css, open_tab, role }
+import ./helpers { enter }
 
 with test_tabs
 
@@ -19,4 +20,15 @@ test "a ledger shows each purchase, and a bonus from the turn after it" {
   expect first_rows(tab, 4) == ["1||5|0|5", "2||5|0|10", "3|Pottery|5|15|0", "4||6|0|6"]
   tab.press("escape")
   expect tab.count(css("dialog")) == 0
+}
+
+test "a ledger says when each era opened, even one that has no room on the timeline" {
+  tab = open_tab("/")
+
+  // Thrifty's third discovery comes on the last turn.
+  enter(tab, "Turns", "10")
+  tab.click("Thrifty's ledger")
+  expect tab.texts(css(".openings")) == ["Opens Classical on turn 10."]
+  tab.click(role(:tab, "Investor"))
+  expect tab.texts(css(".openings")) == ["Opens no later era."]
 }
