@@ -1,5 +1,8 @@
 import test_tabs { BrowserTab, css, open_tab, role }
-import ./helpers { enter }
+import ./helpers { enter, open_file }
+import ./rules/design_file
+import ./rules/helpers as trees { busy_tree, campaign }
+import ./rules/players { Run }
 
 with test_tabs
 
@@ -31,4 +34,21 @@ test "a ledger says when each era opened, even one that has no room on the timel
   expect tab.texts(css(".openings")) == ["Opens Classical on turn 10."]
   tab.click(role(:tab, "Investor"))
   expect tab.texts(css(".openings")) == ["Opens no later era."]
+}
+
+test "each ledger gives every era that its player opened, with the turn" {
+  set_time_limit(120s)
+  design = campaign(busy_tree(each(0..4)), 3, 12)
+  tab = open_tab("/")
+  open_file(tab, design_file.write(design))
+  tab.click("Thrifty's ledger")
+  for Run { player, game } in players.play_all(design) {
+    tab.click(role(:tab, player.label))
+    told = tab.texts(css(".openings"))
+      .join("")
+      .split(' ')
+      .filter_map(word => { word.replace(",", "").replace(".", "").to_int() })
+
+    expect told == [1, 2, 3].filter_map(era => game.opened_on(era)).filter(turn => turn > 0)
+  }
 }
