@@ -6,7 +6,9 @@ import widgets/dialog
 import widgets/tabs
 import ./outcome
 import ./rules/game { Game }
+import ./rules/pace
 import ./rules/players { Player }
+import ./words
 
 data Line { turn: Int, income: Int, discovery: Text, spent: Int, left: Int }
 Line is fields.Fields
@@ -19,6 +21,14 @@ fn lines(game: Game) -> List<Line> {
     spent: game.turns[i].spent,
     left: game.turns[i].points,
   })
+}
+
+// The timeline shows these too, but only where an era's band is wide enough.
+fn openings(game: Game) -> Text {
+  opened = pace.spans(game).filter(span => span.from > 0)
+  if opened.is_empty() { return "Opens no later era." }
+  phrases = opened.map(span => "{game.tree.eras[span.era].name} on turn {span.from}")
+  "Opens {words.listed(phrases)}."
 }
 
 pub view Ledger(first: Player, on.close) {
@@ -54,6 +64,7 @@ pub view Ledger(first: Player, on.close) {
     </tabs.Tabs>
     <tabs.Panel id="ledgers" class="stack">
       <p class="muted">{@player.habit}</p>
+      <p class="openings">{openings(outcome.report.game_of(@player))}</p>
       <label>
         <input type="checkbox" checked={edit @shows_every_turn}/>"Show the turns spent saving"
       </label>
