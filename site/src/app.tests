@@ -2,6 +2,9 @@ import test_tabs { css, open_tab, wait }
 import ./helpers {
   card, column, enter, hold_over, largest_board, open_board, open_file, start_from, turns_on,
 }
+import ./rules/design { Design }
+import ./rules/design_file
+import ./rules/tree { Era, Tree }
 
 with test_tabs
 
@@ -55,4 +58,30 @@ test "a control's tooltip is on the control itself, where the focus can open it"
   expect tab.count(wrapped) == 0 and tab.count(css("button[data-tip]")) > 0
   tab.click("Edit Pottery")
   expect tab.count(wrapped) == 0
+}
+
+test "the longest names and largest numbers stay in their places" {
+  set_time_limit(120s)
+  long = each("Word ".repeat(20) + "end", "W".repeat(80))
+  var tree = Tree("{long} 1")
+  tree.add_era(Era { name: "{long} 2", opens_at: 999 })
+  for id in 0..3 { tree.add_tech(id, "{long} {id}", 0, 999_999, 9999) }
+  tree.link(1, 0)
+  tree.link(2, 1)
+  tab = open_tab("/")
+  tab.resize(each(360, 1000), 760)
+  open_file(tab, design_file.write(Design {
+    title: long,
+    income: 9999,
+    turns: 500,
+    long_wait: 8,
+    tree,
+  }))
+
+  boxes = css("html, .tech, .era, .timeline, #panel")
+  expect not tab.overflows_horizontally(boxes)
+  tab.press_in(css("#card-1"), "enter")
+  expect not tab.overflows_horizontally(boxes)
+  tab.press_in("Thrifty's ledger", "enter")
+  expect not tab.overflows_horizontally(css("dialog"))
 }
