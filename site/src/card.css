@@ -18,8 +18,8 @@
 .tech.related { border-color: var(--primary-text) }
 .tech.selected { border-color: var(--primary-text); box-shadow: 0 0 0 2px var(--primary-text) }
 
-.title { display: flex; align-items: center; gap: 0.25rem; padding-inline-end: 1.25rem }
-.name { scroll-margin: 1rem 12rem 4rem 2rem; display: block; width: auto; min-width: 0; overflow: hidden; font-weight: 600; text-overflow: ellipsis; white-space: nowrap }
+.title { display: flex; align-items: center; gap: 0.25rem; padding-inline-end: 1.625rem }
+.name { flex: 0 1 auto; scroll-margin: 1rem 12rem 4rem 2rem; display: block; width: auto; min-width: 0; overflow: hidden; font-weight: 600; text-overflow: ellipsis; white-space: nowrap }
 .goal { display: flex; color: var(--beeliner) }
 .goal :global(svg) { width: 0.8rem; height: 0.8rem; fill: currentColor }
 
