@@ -42,3 +42,7 @@ small { color: inherit; font-size: 0.625rem }
 .arrival:has(.shift) { gap: 0.125rem; box-shadow: inset 0 -2px currentColor }
 .shift { color: var(--foreground); font-size: 0.625rem; letter-spacing: -0.02em }
 .fresh .shift { color: inherit }
+
+/* A turn of three digits leaves little room for its shift. */
+.arrival.crowded { gap: 0; font-size: 0.625rem }
+.crowded .shift { font-size: 0.5625rem }

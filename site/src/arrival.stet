@@ -51,6 +51,7 @@ pub view Arrival(run: Run, tech: Tech) {
     class.found={@stage is :found(_)}
     class.fresh={@stage == :found(playback.turn) and not playback.is_at_end}
     class.waited={@wait is not none}
+    class.crowded={@shift != :same and @stage is :found(turn) and turn >= 100}
     data-player={run.player.name}
     data-tip={@label}
     role="img"

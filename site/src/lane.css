@@ -54,7 +54,8 @@
 .standing > * { display: block; overflow: hidden; text-overflow: ellipsis; white-space: nowrap }
 .standing small { color: var(--muted-foreground); font-size: 0.6875rem }
 
-mark { margin-inline-end: 0.25rem; padding: 0 0.1875rem; border-radius: 0.1875rem; background: var(--foreground); color: var(--background) }
+/* As a block, a shift that doesn't fit is left out whole, and isn't cut down to another number. */
+mark { display: inline-block; line-height: 1.1; text-indent: 0; margin-inline-end: 0.25rem; padding: 0 0.1875rem; border-radius: 0.1875rem; background: var(--foreground); color: var(--background) }
 
 @media (width < 40rem) {
   .track { grid-column: 1 / -1 }
