@@ -45,8 +45,14 @@ pub fn apply(take design: Design, change: Edit) -> Design {
     }
   }
 
-  // The same goes for the gates and the campaign's numbers.
+  claim if succeeds and change is :add_tech(id, era) {
+    not (old design).tree.techs.has(id) and result.tree.techs.get(id)?.era == era
+  }
+
+  // The same goes for the gates, the campaign's numbers, the names and the goal.
   claim if succeeds { has_edited_numbers(old design, result, change) }
+  claim if succeeds { has_edited_names(old design, result, change) }
+  claim if succeeds { result.goal == edited_goal((old design).goal, change) }
 
   match change {
     :move(id, era, above) => {
@@ -124,6 +130,26 @@ spec fn has_edited_gates(was: [Era], now: [Era], change: Edit) -> Bool {
   now.size == was.size + (if change is :add_era { 1 } else { 0 }) and every at, era in was {
     now[at].opens_at
       == if change is :set_gate(gate, opens_at) and gate == at { opens_at } else { era.opens_at }
+  }
+}
+
+spec fn has_edited_names(was: Design, now: Design, change: Edit) -> Bool {
+  now.title == (if change is :set_title(title) { title } else { was.title })
+    and every at, era in was.tree.eras {
+      match change {
+        :remove_era(removed) if removed == at => true
+        :remove_era(removed) if removed < at => now.tree.eras[at - 1].name == era.name
+        :rename_era(renamed, name) if renamed == at => now.tree.eras[at].name == name
+        else => now.tree.eras[at].name == era.name
+      }
+    }
+}
+
+spec fn edited_goal(was: Id?, change: Edit) -> Id? {
+  match change {
+    :set_goal(id) => id
+    :remove_tech(id) if was == id => none
+    else => was
   }
 }
 

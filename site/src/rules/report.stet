@@ -264,7 +264,9 @@ pub spec fn Wait.happened_in(self, run: Run) -> Bool {
     and if @is_rewarded {
       any made in run.game.found { made.turn == @to and made.tech == @aim }
     } else {
-      (every made in run.game.found { made.turn < @to }) and run.game.is_sensible(@aim?.id)
+      (every made in run.game.found { made.turn < @to })
+        and run.game.is_sensible(@aim?.id)
+        and @aim?.id == run.game.turns.last()?.aim
     }
 }
 
