@@ -1,4 +1,5 @@
 import ./helpers { Sketch, campaign, three_eras }
+import ./report { Report }
 
 test "a design reads back as it was written" (sketch: Sketch) {
   var design = campaign(sketch.tree(), 7, 30)
@@ -43,4 +44,12 @@ test "a number that's out of range is refused, with its place" {
   expect parse(text) fails Unreadable {
     why: `"technologies[1].cost": must be a whole number from 1 to 999,999`,
   }
+}
+
+const sample_file: [u8] = embed "../samples/far_shore.json"
+
+// A thorough run damages this file, and whatever still opens has to be playable.
+test "a real file is read and played" {
+  design = parse(sample_file.utf8_lossy())
+  expect Report.of(design).eras.map(era => era.missing) == [0, 0, 0, 2]
 }

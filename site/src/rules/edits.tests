@@ -1,5 +1,5 @@
 import ./design_file
-import ./helpers { campaign, three_eras }
+import ./helpers { Few, Several, busy_tree, campaign, three_eras }
 
 fn start() -> Design { campaign(three_eras(), 5, 20) }
 
@@ -26,4 +26,24 @@ test "whatever a designer does can be saved and read back" (changes: List<Edit>)
   }
 
   expect design_file.parse(design_file.write(design)).tree.columns() == design.tree.columns()
+}
+
+// The order settles the players' ties, and no claim on an edit speaks of it.
+test "an edit that isn't a move leaves the cards in their order" (
+  seed: Int,
+  id: Several,
+  era: Few,
+) {
+  design = campaign(busy_tree(seed), 5, 20)
+  before = design.tree.cards().map(tech => tech.id)
+  changes: List<Edit> = [
+    :add_tech(10, era), :rename_tech(id, "New"), :set_cost(id, 7), :set_bonus(id, 7),
+    :set_needs(id, []), :remove_tech(id), :add_era, :rename_era(era, "New"), :set_gate(1, 7),
+    :remove_era(era), :set_title("New"), :set_income(7), :set_turns(7), :set_long_wait(7),
+    :set_goal(id),
+  ]
+  for change in changes {
+    after = apply(design, change).tree.cards().map(tech => tech.id)
+    expect after.filter(card => card != 10) == before.filter(card => change != :remove_tech(card))
+  }
 }
