@@ -53,3 +53,13 @@ test "a real file is read and played" {
   design = parse(sample_file.utf8_lossy())
   expect Report.of(design).eras.map(era => era.missing) == [0, 0, 0, 2]
 }
+
+test "a board on which every card needs all those before it is read and played" {
+  set_time_limit(120s)
+  var file = DesignFile.of(campaign(Tree("Only"), 1, 500))
+  file.technologies = List.filled_by(tree.max_techs, id => {
+    Tech { id, name: "Tech", era: 0, cost: 1, bonus: 0, needs: List.filled_by(id, need => need) }
+  })
+
+  expect Report.of(file.design()).runs.all(run => run.game.turn_of(199) == 200)
+}

@@ -185,17 +185,31 @@ pub fn Tree.lineage(self, id: Id) -> List<Id> {
   claim never panics
   claim terminates
 
-  // The first `visited` cards have had their own prerequisites added.
-  var found: List<Id> = [id], visited = 0
+  // The first `visited` cards have had their own prerequisites added. `seen` has the same cards as
+  // `found`, and is quick to search, since reading a board comes here for each of its links. With a
+  // Set in its place, the prover can't tell that this returns.
+  var found: List<Id> = [id], seen = Map<Id, Bool>(), visited = 0
+  seen[id] = true
   while visited < found.size {
     invariant found.size > 0 and found[0] == id and is_traced(@techs, found)
     invariant found.all_distinct(member => member) and found.all(member => @techs.has(member))
-    invariant 0 <= visited <= found.size <= max_techs
+    invariant 0 <= visited <= found.size <= max_techs and seen.size <= found.size
     invariant every i in 0..visited { @techs[found[i]].needs.all(need => found.has(need)) }
+    invariant every member: Id { seen.has(member) == found.has(member) }
     decreases max_techs - visited
 
     proof pigeonhole(@techs[found[visited]].needs, need => need, @techs.keys())
-    found.append(@techs[found[visited]].needs.filter(need => not found.has(need)))
+    fresh = @techs[found[visited]].needs.filter(need => not seen.has(need))
+    for at, need in fresh {
+      invariant seen.size <= max_techs + at and fresh.size <= max_techs
+      invariant every member: Id {
+        seen.has(member) == (found.has(member) or fresh[..at].has(member))
+      }
+
+      seen[need] = true
+    }
+
+    found.append(fresh)
     proof pigeonhole(found, member => member, @techs.keys())
     visited += 1
   }
