@@ -1,5 +1,6 @@
 import test_tabs { css, open_tab }
 import ./helpers { column, enter, open_file, start_from, turns_on }
+import ./rules/helpers as files { pair, pair_and }
 
 with test_tabs
 
@@ -21,6 +22,28 @@ test "a file that isn't a board is refused, and nothing changes" {
   tab = open_tab("/")
   open_file(tab, `{"title": "Half a board"}`)
   expect tab.has_text(css(".toast"), "That file isn't a board.") and tab.is_disabled("Undo")
+}
+
+test "a file that's written by hand opens, with a null goal or without" {
+  tab = open_tab("/")
+  open_file(tab, each(pair, pair_and(`"goal": null`)))
+  expect ["Pottery", "Writing", "Steam"].map(name => turns_on(tab, name))
+    == ["4 4 4 4", "6 6 6 6", "7 7 7 7"]
+}
+
+test "a file with a misspelt field, or a goal that's no card, is refused" {
+  tab = open_tab("/")
+  open_file(
+    tab,
+    each(
+      pair.replace("needs", "prerequisites"),
+      pair.replace("opens_at", "opensAt"),
+      pair_and(`"gaol": 3`),
+      pair_and(`"goal": 99`),
+    ),
+  )
+  expect tab.value("Campaign title") == "Five Ages" and tab.is_disabled("Undo")
+  expect tab.count(css(".toast")) == 1
 }
 
 test "starting over closes the open card and can be undone" {

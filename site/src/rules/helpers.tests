@@ -74,3 +74,16 @@ pub fn busy_tree(seed: Int) -> Tree {
 
   made
 }
+
+// A file as a designer writes one, which leaves out the fields that it may.
+pub const pair = """
+  \{"title": "Pair", "income": 5, "turns": 20, "long_wait": 8,
+   "eras": [\{"name": "Early"}, \{"name": "Late", "opens_at": 2}],
+   "technologies": [
+     \{"id": 1, "name": "Pottery", "era": 0, "cost": 20, "bonus": 0},
+     \{"id": 2, "name": "Writing", "era": 0, "cost": 10, "bonus": 0, "needs": [1]},
+     \{"id": 3, "name": "Steam", "era": 1, "cost": 5, "bonus": 0}]}
+  """
+
+// The same with one more field on its board, such as `"goal": 3`.
+pub fn pair_and(field: Str) -> Text { pair.replace(`"income"`, field + `, "income"`) }
