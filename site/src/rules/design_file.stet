@@ -35,6 +35,22 @@ pub spec fn DesignFile.is_sound(self) -> Bool {
   any tree: Tree { @lists(tree) }
 }
 
+// The board has all that the file says, and no more. A prerequisite that's listed twice counts
+// once.
+pub spec fn DesignFile.is_shown_by(self, design: Design) -> Bool {
+  (@title, @income, @turns, @long_wait, @goal)
+      == (design.title, design.income, design.turns, design.long_wait, design.goal)
+    and @has_built(design.tree)
+}
+
+spec fn DesignFile.has_built(self, tree: Tree) -> Bool {
+  @has_cards_up_to(tree, @technologies.size) and every card in @technologies {
+    tree.techs.get(card.id) is some(made)
+      and made == Tech { ..card, needs: made.needs }
+      and every need: Id { made.needs.has(need) == card.needs.has(need) }
+  }
+}
+
 pub fn DesignFile.of(design: Design) -> DesignFile {
   claim result.lists(design.tree) and result.is_sound()
 
@@ -110,6 +126,13 @@ pub fn write(design: Design) -> Text {
 }
 
 pub fn parse(text: Str) -> Design {
+  // A file opens with everything that it says.
+  claim if succeeds {
+    any file: DesignFile {
+      json.means(json.unmarked(text), file) and file.is_shown_by(result)
+    }
+  }
+
   // What `write` gave is read as the same board, and so is the JSON that the browser keeps.
   claim every design: Design {
     if json.means(text, DesignFile.of(design)) { succeeds and result.is_same_board(design) }

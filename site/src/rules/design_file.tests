@@ -1,4 +1,4 @@
-import ./helpers { Sketch, campaign, three_eras }
+import ./helpers { Sketch, campaign, pair, three_eras }
 import ./report { Report }
 
 test "a design reads back as it was written" (sketch: Sketch) {
@@ -12,6 +12,31 @@ test "a design reads back as it was written" (sketch: Sketch) {
   expect read_back.tree.columns() == design.tree.columns()
   expect read_back.tree.eras == design.tree.eras
   expect Design { ..read_back, tree: design.tree } == design
+}
+
+// The fields of every part of a file, and some of none.
+const field_names: List<Text> = [
+  "title", "income", "turns", "long_wait", "goal", "eras", "technologies", "name", "opens_at", "id",
+  "era", "cost", "bonus", "needs", "Needs", "needs ", "prerequisites", "opensAt", "",
+  "eras[0].name",
+]
+
+const values: List<Text> = ["0", "1", "3", "99", "-1", "1.5", "true", `"word"`, "[]", "[1]", "[99]"]
+
+// The paths to Pair's board, to Late and to Steam.
+const parts: List<List<Str>> = [[], ["eras", "1"], ["technologies", "2"]]
+
+fn pair_with(path: [Str], value: Str) -> Text {
+  var file = json.parse(pair).tree()
+  if not file.put_at(path, json.parse(value).tree()) { panic("Pair has that part") }
+  file.json()
+}
+
+test "whatever a file says in whichever field, it opens with that or is refused" {
+  (part, name, value) = (each(parts), each(field_names), each(values))
+  design = parse(pair_with(part + [name], value)) catch Unreadable(_) { return }
+  var shown = json.parse(write(design)).tree()
+  expect shown.remove_at(part + [name])?.json() == value
 }
 
 fn complaint(tamper: fn(edit DesignFile)) -> Text {
