@@ -1,6 +1,7 @@
 import test_tabs { BrowserTab, css, open_blank_tab, open_tab }
-import ./helpers { enter, start_from }
+import ./helpers { enter, open_file, start_from, turns_on }
 import ./rules/design_file
+import ./rules/helpers as files { pair }
 
 with test_tabs
 
@@ -42,6 +43,22 @@ test "Undo in a tab that couldn't save doesn't erase what another has saved sinc
   tab.click("Undo")
   other.reload()
   expect other.value("Campaign title") == "Theirs"
+}
+
+test "a board still opens after a tab has starred a card that another had deleted" {
+  tab = open_tab("/")
+  open_file(tab, pair)
+  tab.click("Edit Writing")
+  tab.store(:unsent, "design", pair.replace(`"id": 2`, `"id": 4`), is_heard: false)
+  tab.click("Beeline for this")
+  expect tab.stored(:unsent, "design") is some(text) and text.contains(`"goal":2`)
+  tab.reload()
+  expect turns_on(tab, "Writing") == "6 6 6 6"
+  tab.click("Boards")
+  tab.click("Download this board")
+  other = open_tab("/", browser: "laptop")
+  open_file(other, tab.downloads()[0].text())
+  expect turns_on(other, "Writing") == "6 6 6 6"
 }
 
 // Each way in which the page saves.

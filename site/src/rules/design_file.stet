@@ -4,6 +4,7 @@ part proofs/design_file
 
 import json { Json }
 import ./design { Design, Turns }
+import ./file_fields
 import ./game { Income }
 import ./tree { Era, Id, Name, Tech, Tree }
 
@@ -35,9 +36,14 @@ pub spec fn DesignFile.is_sound(self) -> Bool {
   any tree: Tree { @lists(tree) }
 }
 
+// The text stands for this file, to one or other of `decode`'s readers.
+spec fn DesignFile.is_written_as(self, text: [u8]) -> Bool {
+  json.means_as_saved(text, self) or json.means(text, self)
+}
+
 // The board has all that the file says, and no more. A prerequisite that's listed twice counts
 // once.
-pub spec fn DesignFile.is_shown_by(self, design: Design) -> Bool {
+spec fn DesignFile.is_shown_by(self, design: Design) -> Bool {
   (@title, @income, @turns, @long_wait, @goal)
       == (design.title, design.income, design.turns, design.long_wait, design.goal)
     and @has_built(design.tree)
@@ -63,6 +69,7 @@ pub fn DesignFile.design(self) -> Design {
     succeeds and result.tree.eras == @eras and result.tree.was_built_from(@technologies)
   }
 
+  claim if succeeds { @has_built(result.tree) }
   claim never panics
   claim terminates
 
@@ -81,6 +88,8 @@ fn DesignFile.grow(self, first_era: Name) -> Tree {
   claim if @is_sound() {
     succeeds and result.eras == @eras and result.was_built_from(@technologies)
   }
+
+  claim if succeeds { @has_built(result) }
 
   var tree = Tree(first_era)
   for at, era in @eras[1..] {
@@ -101,10 +110,12 @@ fn DesignFile.grow(self, first_era: Name) -> Tree {
   for at, tech in @technologies {
     invariant @has_cards_up_to(tree, @technologies.size)
     invariant if @is_sound() { @has_links_up_to(tree, at, 0) }
+    invariant @has_needs_up_to(tree, at, 0)
 
     for linked, need in tech.needs {
       invariant @has_cards_up_to(tree, @technologies.size)
       invariant if @is_sound() { @has_links_up_to(tree, at, linked) }
+      invariant @has_needs_up_to(tree, at, linked)
 
       proof @next_link_is_allowed(tree, at, linked)
       tree.link(tech.id, need)
@@ -121,23 +132,41 @@ pub proof fn reads_back(design: Design) {
 
 pub fn write(design: Design) -> Text {
   claim json.means(result, DesignFile.of(design))
+  claim json.means_as_saved(result, DesignFile.of(design))
 
   json.pretty(json.encode(DesignFile.of(design)))
 }
 
+// Reads a file that a designer has chosen.
 pub fn parse(text: Str) -> Design {
   // A file opens with everything that it says.
   claim if succeeds {
     any file: DesignFile {
-      json.means(json.unmarked(text), file) and file.is_shown_by(result)
+      file.is_written_as(json.unmarked(text)) and file.is_shown_by(result)
     }
   }
 
-  // What `write` gave is read as the same board, and so is the JSON that the browser keeps.
+  // What `write` gave is read as the same board. A board that's shown never has a stray goal.
   claim every design: Design {
-    if json.means(text, DesignFile.of(design)) { succeeds and result.is_same_board(design) }
+    if json.means_as_saved(text, DesignFile.of(design)) and not design.has_stray_goal() {
+      succeeds and result.is_same_board(design)
+    }
   }
 
-  file = json.decode<DesignFile>(text) catch error { fail Unreadable { why: "{error}" } }
-  file.design()
+  file = decode(text)
+  opened = file.design()
+  if file.goal is some(id) and opened.goal is none {
+    fail Unreadable { why: `The "goal" is ` + "{id}, which is no card's id." }
+  }
+
+  opened
+}
+
+// The first reader refuses an unknown field, but also a harmless 20.0 for 20, or a null for no
+// prerequisites. The second takes all three, so the fields are checked before it.
+fn decode(text: Str) -> DesignFile {
+  json.decode_saved<DesignFile>(text) catch _ {
+    file_fields.check(text)
+    json.decode<DesignFile>(text) catch error { fail Unreadable { why: "{error}" } }
+  }
 }

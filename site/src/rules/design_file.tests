@@ -39,6 +39,12 @@ test "whatever a file says in whichever field, it opens with that or is refused"
   expect shown.remove_at(part + [name])?.json() == value
 }
 
+test "a whole number may have a point, and no prerequisites may be null, but no field is unknown" {
+  loose = pair.replace(`"cost": 20`, `"needs": null, "cost": 20.0`)
+  expect parse(loose) == parse(pair)
+  expect parse(loose.replace("opens_at", "opensAt")) fails Unreadable { .. }
+}
+
 fn complaint(tamper: fn(edit DesignFile)) -> Text {
   var file = DesignFile.of(campaign(three_eras(), 5, 20))
   tamper(edit file)
@@ -60,7 +66,7 @@ test "a file that breaks a rule is refused, with the reason" {
   expect complaint(file => file.eras = []) == "It has no eras."
   expect complaint(file => file.eras[0].opens_at = 1)
     == "Its first era has to be open from the start."
-  expect complaint(file => file.goal = 77) == "It was read."
+  expect complaint(file => file.goal = 77) == `The "goal" is 77, which is no card's id.`
 }
 
 test "a number that's out of range is refused, with its place" {

@@ -6,7 +6,8 @@ import ./design_file { DesignFile }
 import ./edits { Edit }
 import ./tree { Id }
 
-// What's in the browser's storage may have been written by anyone.
+// What's in the browser's storage may have been written by anyone. Unlike a file, it may have a
+// goal that's no card, since a tab can star one that another tab has just deleted.
 pub fn from_text(text: Str) -> DesignFile? {
   claim if result is some(file) { file.is_sound() }
   claim every design: Design {
@@ -15,7 +16,7 @@ pub fn from_text(text: Str) -> DesignFile? {
     }
   }
 
-  DesignFile.of(design_file.parse(text) catch _ { return none })
+  DesignFile.of(json.decode<DesignFile>(text).design() catch _ { return none })
 }
 
 pub fn design_in(file: DesignFile) -> Design {

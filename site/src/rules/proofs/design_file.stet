@@ -19,6 +19,17 @@ spec fn DesignFile.has_links_up_to(self, tree: Tree, at: Int, linked: Int) -> Bo
   }
 }
 
+// The same for any file, which may list a prerequisite twice.
+spec fn DesignFile.has_needs_up_to(self, tree: Tree, at: Int, linked: Int) -> Bool {
+  every i, card in @technologies {
+    count = if i < at { card.needs.size } else if i == at { linked } else { 0 }
+    tree.techs.get(card.id) is some(made)
+      and made == Tech { ..card, needs: made.needs }
+      and 0 <= count <= card.needs.size
+      and every need: Id { made.needs.has(need) == card.needs[..count].has(need) }
+  }
+}
+
 // What has been built so far is part of the tree that the file lists, so it has room for that
 // tree's next link.
 proof fn DesignFile.next_link_is_allowed(self, tree: Tree, at: Int, linked: Int) {
