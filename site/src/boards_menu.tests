@@ -1,4 +1,4 @@
-import test_tabs { css, open_tab }
+import test_tabs { BrowserTab, css, open_tab, wait }
 import ./helpers { column, enter, open_file, start_from, turns_on }
 import ./rules/helpers as files { pair, pair_and }
 
@@ -44,6 +44,40 @@ test "a file with a misspelt field, or a goal that's no card, is refused" {
   )
   expect tab.value("Campaign title") == "Five Ages" and tab.is_disabled("Undo")
   expect tab.count(css(".toast")) == 1
+}
+
+fn refusals(tab: BrowserTab) -> Text { tab.texts(css(".toast")).join("") }
+
+test "a refusal says what to correct" {
+  (file, named) = each(
+    (pair.replace("needs", "prerequisites"), "Writing|prerequisites|id|name|era|cost|bonus|needs"),
+    (pair.replace("opens_at", "opensAt"), "Late|opensAt|name|opens_at"),
+    (pair_and(`"gaol": 3`), "gaol|title|income|turns|long_wait|goal|eras|technologies"),
+    (pair_and(`"goal": 99`), "goal|99"),
+    (pair.replace("[1]", "[99]"), "Writing|needs|99"),
+    (pair.replace(`"era": 1`, `"era": 2`), "Steam|era|2"),
+    (pair.replace(`"id": 3`, `"id": 1`), "Pottery|Steam|id|1"),
+    (pair.replace(`"cost": 5`, `"cost": 0`), "Steam|cost|from 1 to 999,999"),
+    (pair.replace(`"name": "Steam", `, ""), "Card 3|name"),
+    ("[1, 2]", "The board is a list, but must be an object"),
+    ("", "The file is empty."),
+  )
+
+  tab = open_tab("/")
+  open_file(tab, file)
+  expect named.split('|').list().filter(word => not refusals(tab).contains(word)) == []
+  expect tab.value("Campaign title") == "Five Ages" and tab.is_disabled("Undo")
+}
+
+test "a refusal stays until it's dismissed or another file is opened" {
+  tab = open_tab("/")
+  open_file(tab, pair.replace("needs", "prerequisites"))
+  wait(1m)
+  expect refusals(tab).contains("prerequisites")
+  open_file(tab, pair_and(`"gaol": 3`))
+  expect refusals(tab).contains("gaol") and tab.count(css(".toast")) == 1
+  if each(true, false) { tab.click("Dismiss") } else { open_file(tab, pair) }
+  expect tab.count(css(".toast")) == 0
 }
 
 test "starting over closes the open card and can be undone" {
