@@ -1,4 +1,4 @@
-import ./helpers { Sketch, campaign, pair, three_eras }
+import ./helpers { Several, Sketch, busy_tree, campaign, pair, three_eras }
 import ./report { Report }
 
 test "a design reads back as it was written" (sketch: Sketch) {
@@ -37,6 +37,91 @@ test "whatever a file says in whichever field, it opens with that or is refused"
   design = parse(pair_with(part + [name], value)) catch Unreadable(_) { return }
   var shown = json.parse(write(design)).tree()
   expect shown.remove_at(part + [name])?.json() == value
+}
+
+// Each part of Pair, as a refusal should call it with a name and without, and the fields it may
+// have.
+fn described(part: [Str]) -> (Text, Text, List<Str>) {
+  match part {
+    ["eras", _] => (`The era "Late"`, "Era 2", ["name", "opens_at"])
+    ["technologies", _] =>
+      (`The card "Steam"`, "Card 3", ["id", "name", "era", "cost", "bonus", "needs"])
+    else => ("The board", "The board", field_names[..7].map(name => name[..]))
+  }
+}
+
+fn refusal_of(text: Str) -> Text? {
+  _ = parse(text) catch problem { return problem.why }
+  none
+}
+
+test "a refusal names the part and the field at fault, and a wrong number or the fields allowed" {
+  (part, name, value) = (each(parts), each(field_names), each(values + ["null", `" "`]))
+  why = refusal_of(pair_with(part + [name], value)) else return
+  (named, unnamed, allowed) = described(part)
+  expect why.ends_with(".")
+  if not allowed.has(name) {
+    expect why.starts_with("{named} has ") and why.contains(json.quote(name))
+    expect allowed.all(field => why.contains(json.quote(field)))
+  } else if name is "eras" | "technologies" and value is "[1]" | "[99]" {
+    expect why.starts_with(if name == "eras" { "Era 1 is " } else { "Card 1 is " })
+  } else {
+    expect why.starts_with("{if name == "name" { unnamed } else { named }} has ")
+    expect why.contains(json.quote(name))
+    if value.replace("[", "").replace("]", "").to_int() is some(number) {
+      expect why.contains(" {number} ")
+    }
+  }
+}
+
+test "a field that's needed is named if it's left out, and any field if it's there twice" {
+  (part, name) = (each(parts), each(field_names))
+  (named, unnamed, allowed) = described(part)
+  if not allowed.has(name) { return }
+  var file = json.parse(pair).tree()
+  value = file.remove_at(part + [name])?.json() else "null"
+  if name is "goal" | "opens_at" | "needs" {
+    expect refusal_of(file.json()) is none
+  } else {
+    subject = if name == "name" { unnamed } else { named }
+    expect refusal_of(file.json()) is some(why)
+      and why.starts_with("{subject} has no {json.quote(name)}. ")
+  }
+
+  field = "{json.quote(name)}:{value}"
+  _ = file.put_at(part + ["here"], :null)
+  expect refusal_of(file.json().replace(`"here":null`, "{field},{field}"))
+    == "{named} has {json.quote(name)} more than once."
+}
+
+type Slip = unknown_need | later_need | own_need | unknown_era | taken_id
+
+test "whichever card breaks a rule of the board, it's named with the field and the number" (
+  seed: Int,
+  slip: Slip,
+  at: Several,
+) {
+  var file = DesignFile.of(campaign(busy_tree(seed), 5, 20))
+  (card, first, last) =
+    (copy file.technologies[at], copy file.technologies[0], copy file.technologies[9])
+  if (slip == :later_need and last.era == card.era) or (slip == :taken_id and at == 0) { return }
+  (field, number) = match slip {
+    :unknown_need => ("needs", 77)
+    :later_need => ("needs", last.id)
+    :own_need => ("needs", card.id)
+    :unknown_era => ("era", 4)
+    :taken_id => ("id", first.id)
+  }
+
+  match slip {
+    :unknown_era => file.technologies[at].era = 4
+    :taken_id => file.technologies[at].id = number
+    else => file.technologies[at].needs.push(number)
+  }
+
+  why = refusal_of(json.encode(file)) else panic("it's refused")
+  expect why.starts_with("The card {json.quote(card.name)} has {number} ")
+  expect why.contains(json.quote(field)) and why.ends_with(".")
 }
 
 test "a whole number may have a point, and no prerequisites may be null, but no field is unknown" {
