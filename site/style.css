@@ -51,6 +51,8 @@
   background: var(--card);
 }
 
+.toast { overflow-wrap: anywhere }
+
 /* A name that's edited where it stands looks like a heading until it's pointed at. */
 input.heading {
   width: 100%;

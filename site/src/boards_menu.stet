@@ -13,7 +13,7 @@ import ./selection
 import ./workspace
 
 pub view BoardsMenu() {
-  <menus.Popover class="ghost" aria-label="Boards" popup_label="Boards">
+  <menus.Popover id="boards" class="ghost" aria-label="Boards" popup_label="Boards">
     view label() {
       <Icon name={icons.folder_open}/><span class="wide-only">"Boards"</span>
     }
@@ -45,12 +45,20 @@ fn download() {
 action open_file(file: File) {
   queue if running
 
-  text = await Files.read_text(file) else return refuse("It isn't text.")
+  refuse.stop()
+  text = await Files.read_text(file) else return refuse("It isn't text in UTF-8.")
   switch_to(design_file.parse(text) catch problem { return refuse(problem.why) })
 }
 
-fn refuse(why: Str) {
-  toasts.show("That file isn't a board. {why}", kind: :error, duration: 12s)
+// The message stays while the designer corrects the file. Stopping this action takes it away.
+action refuse(why: Text) {
+  restart if running
+
+  menus.close_popover()
+  message = "That file wasn't opened. {why}"
+  if await toasts.show_with_button(message, "Try again", kind: :error, duration: 0s) {
+    menus.open_menu("boards")
+  }
 }
 
 // Undo doesn't outlast a reload, so a designer's own work isn't replaced without asking.

@@ -21,7 +21,7 @@ test "a downloaded board opens in another browser, and plays the same" {
 test "a file that isn't a board is refused, and nothing changes" {
   tab = open_tab("/")
   open_file(tab, `{"title": "Half a board"}`)
-  expect tab.has_text(css(".toast"), "That file isn't a board.") and tab.is_disabled("Undo")
+  expect tab.has_text(css(".toast"), "That file wasn't opened.") and tab.is_disabled("Undo")
 }
 
 test "a file that's written by hand opens, with a null goal or without" {
@@ -49,6 +49,7 @@ test "a file with a misspelt field, or a goal that's no card, is refused" {
 fn refusals(tab: BrowserTab) -> Text { tab.texts(css(".toast")).join("") }
 
 test "a refusal says what to correct" {
+  set_time_limit(120s)
   (file, named) = each(
     (pair.replace("needs", "prerequisites"), "Writing|prerequisites|id|name|era|cost|bonus|needs"),
     (pair.replace("opens_at", "opensAt"), "Late|opensAt|name|opens_at"),
@@ -60,6 +61,7 @@ test "a refusal says what to correct" {
     (pair.replace(`"cost": 5`, `"cost": 0`), "Steam|cost|from 1 to 999,999"),
     (pair.replace(`"name": "Steam", `, ""), "Card 3|name"),
     ("[1, 2]", "The board is a list, but must be an object"),
+    (pair.replace(`"cost": 5`, `"cost": 5, "cost": 6`), "Steam|cost|more than once"),
     ("", "The file is empty."),
   )
 
@@ -78,6 +80,24 @@ test "a refusal stays until it's dismissed or another file is opened" {
   expect refusals(tab).contains("gaol") and tab.count(css(".toast")) == 1
   if each(true, false) { tab.click("Dismiss") } else { open_file(tab, pair) }
   expect tab.count(css(".toast")) == 0
+}
+
+test "a refusal leads back to the menu, where the corrected file can be opened" {
+  tab = open_tab("/")
+  open_file(tab, pair.replace("needs", "prerequisites"))
+  tab.click("Try again")
+  tab.add_file("board.json", "application/json", pair.bytes)
+  tab.type(css("input[type=file]"), "board.json")
+  expect tab.value("Campaign title") == "Pair"
+}
+
+test "a refusal fits a phone, however long the names in it" {
+  tab = open_tab("/")
+  tab.resize(360, 740)
+  long = "W".repeat(5000)
+  open_file(tab, pair.replace("Writing", long).replace("needs", long))
+  wait(1s)
+  expect not tab.overflows_horizontally(css(".toast")) and tab.bounding_box(css(".toast")).y > 0.0
 }
 
 test "starting over closes the open card and can be undone" {

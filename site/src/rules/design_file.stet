@@ -4,6 +4,7 @@ part proofs/design_file
 
 import json { Json }
 import ./design { Design, Turns }
+import ./file_faults { Fault }
 import ./file_fields
 import ./game { Income }
 import ./tree { Era, Id, Name, Tech, Tree }
@@ -18,6 +19,7 @@ pub data DesignFile is Json {
   technologies: List<Tech>,
 }
 
+// `why` says what to correct, in whole sentences.
 pub data Unreadable { why: Text }
 
 // The file has this tree's eras, and each of its cards once.
@@ -73,12 +75,9 @@ pub fn DesignFile.design(self) -> Design {
   claim never panics
   claim terminates
 
-  first = @eras.first() else fail Unreadable { why: "It has no eras." }
-  if first.opens_at > 0 {
-    fail Unreadable { why: "Its first era has to be open from the start." }
-  }
-
-  tree = @grow(first.name) catch refusal { fail Unreadable { why: refusal.message() } }
+  first = @eras.first() else fail Fault.no_eras
+  if first.opens_at > 0 { fail Fault.first_era_shut }
+  tree = @grow(first.name)
   goal = if @goal is some(id) and tree.techs.has(id) { @goal } else { none }
   Design { title: @title, income: @income, turns: @turns, long_wait: @long_wait, goal, tree }
 }
@@ -95,7 +94,7 @@ fn DesignFile.grow(self, first_era: Name) -> Tree {
   for at, era in @eras[1..] {
     invariant tree.eras == @eras[..at + 1] and tree.techs.is_empty() and tree.is_in_order_added()
 
-    tree.add_era(era)
+    tree.add_era(era) catch _ { fail Fault.too_many_eras }
   }
 
   for at, tech in @technologies {
@@ -104,7 +103,9 @@ fn DesignFile.grow(self, first_era: Name) -> Tree {
       tree.techs.get(card.id) == Tech { ..card, needs: [] }
     }
 
-    tree.add_tech(tech.id, tech.name, tech.era, tech.cost, tech.bonus)
+    tree.add_tech(tech.id, tech.name, tech.era, tech.cost, tech.bonus) catch why {
+      fail Fault.card_refused(at, why)
+    }
   }
 
   for at, tech in @technologies {
@@ -118,7 +119,7 @@ fn DesignFile.grow(self, first_era: Name) -> Tree {
       invariant @has_needs_up_to(tree, at, linked)
 
       proof @next_link_is_allowed(tree, at, linked)
-      tree.link(tech.id, need)
+      tree.link(tech.id, need) catch why { fail Fault.link_refused(at, need, why) }
     }
   }
 
@@ -154,9 +155,9 @@ pub fn parse(text: Str) -> Design {
   }
 
   file = decode(text)
-  opened = file.design()
+  opened = file.design() catch fault { fail Unreadable { why: fault.message(file) } }
   if file.goal is some(id) and opened.goal is none {
-    fail Unreadable { why: `The "goal" is ` + "{id}, which is no card's id." }
+    fail Unreadable { why: Fault.stray_goal(id).message(file) }
   }
 
   opened
@@ -166,7 +167,9 @@ pub fn parse(text: Str) -> Design {
 // prerequisites. The second takes all three, so the fields are checked before it.
 fn decode(text: Str) -> DesignFile {
   json.decode_saved<DesignFile>(text) catch _ {
-    file_fields.check(text)
-    json.decode<DesignFile>(text) catch error { fail Unreadable { why: "{error}" } }
+    if file_fields.mistake_in(text) is some(why) { fail Unreadable { why } }
+    json.decode<DesignFile>(text) catch error {
+      fail Unreadable { why: "The file can't be read: {error}." }
+    }
   }
 }

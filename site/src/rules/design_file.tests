@@ -43,9 +43,9 @@ test "whatever a file says in whichever field, it opens with that or is refused"
 // have.
 fn described(part: [Str]) -> (Text, Text, List<Str>) {
   match part {
-    ["eras", _] => (`The era "Late"`, "Era 2", ["name", "opens_at"])
+    ["eras", _] => (`The era "Late"`, "Era 2 in the list", ["name", "opens_at"])
     ["technologies", _] =>
-      (`The card "Steam"`, "Card 3", ["id", "name", "era", "cost", "bonus", "needs"])
+      (`The card "Steam"`, "Card 3 in the list", ["id", "name", "era", "cost", "bonus", "needs"])
     else => ("The board", "The board", field_names[..7].map(name => name[..]))
   }
 }
@@ -64,13 +64,12 @@ test "a refusal names the part and the field at fault, and a wrong number or the
     expect why.starts_with("{named} has ") and why.contains(json.quote(name))
     expect allowed.all(field => why.contains(json.quote(field)))
   } else if name is "eras" | "technologies" and value is "[1]" | "[99]" {
-    expect why.starts_with(if name == "eras" { "Era 1 is " } else { "Card 1 is " })
+    expect why.starts_with("{if name == "eras" { "Era" } else { "Card" }} 1 in the list is ")
   } else {
     expect why.starts_with("{if name == "name" { unnamed } else { named }} has ")
     expect why.contains(json.quote(name))
-    if value.replace("[", "").replace("]", "").to_int() is some(number) {
-      expect why.contains(" {number} ")
-    }
+    wrong = if name == "needs" { value.replace("[", "").replace("]", "") } else { value }
+    if wrong.to_int() is some(number) { expect why.contains(" {number} ") }
   }
 }
 
@@ -140,27 +139,81 @@ fn complaint(tamper: fn(edit DesignFile)) -> Text {
 // The file lists Fire, Song, Kilns and Bronze.
 test "a file that breaks a rule is refused, with the reason" {
   expect complaint(file => file.technologies[0].era = 2)
-    == "Kilns can't need Fire, which is in a later era."
+    == `The card "Kilns" has 1 in its "needs", but the card "Fire" is in a later era.`
   expect complaint(file => file.technologies[0].needs = [1])
-    == "Fire can't need Fire, since it would end up needing itself."
+    == `The card "Fire" has 1 in its "needs", but a card can't need itself.`
+  expect complaint(file => {
+    file.technologies[0].needs = [4]
+    file.technologies[1].needs = [1]
+  })
+    == `The card "Song" has 1 in its "needs", but the card "Fire" needs it in turn, directly or through others.`
   expect complaint(file => file.technologies[1].needs = [77])
-    == "A technology is named that isn't on the board."
-  expect complaint(file => file.technologies[1].id = 1) == "Two technologies have the same id."
+    == `The card "Song" has 77 in its "needs", but no card has that id.`
+  expect complaint(file => file.technologies[1].id = 1)
+    == `The card "Song" has 1 for its "id", but the card "Fire" has that id too.`
   expect complaint(file => file.technologies[3].era = 3)
-    == "An era is named that isn't on the board."
-  expect complaint(file => file.eras = []) == "It has no eras."
+    == `The card "Bronze" has 3 for its "era", but the last era's number is 2. Eras are counted from 0 there.`
+  expect complaint(file => file.eras = [])
+    == `The board has nothing in its "eras". It needs at least one.`
   expect complaint(file => file.eras[0].opens_at = 1)
-    == "Its first era has to be open from the start."
-  expect complaint(file => file.goal = 77) == `The "goal" is 77, which is no card's id.`
+    == `The era "Stone" has 1 for its "opens_at". That must be 0, since the first era is open from the start.`
+  expect complaint(file => file.goal = 77)
+    == `The board has 77 for its "goal", but no card has that id.`
+}
+
+test "a file with too much in it names the first era or card that doesn't fit" {
+  expect complaint(file => for at in 4..=14 { file.eras.push(Era { name: "Age {at}" }) })
+    == `The era "Age 13" is one too many, since "eras" can list only 12.`
+  expect complaint(
+    file => for id in 5..=202 {
+      file.technologies.push(Tech { id, name: "Tech {id}", era: 0, cost: 1, bonus: 0 })
+    }
+  ) == `The card "Tech 201" is one too many, since "technologies" can list only 200.`
+}
+
+test "a card is given its place if another has the same name" {
+  expect complaint(file => file.technologies[1] = file.technologies[0])
+    == `Card 2 in the list, "Fire", has 1 for its "id", but card 1 in the list, "Fire", has that id too.`
 }
 
 test "a number that's out of range is refused, with its place" {
   text =
     json.encode(DesignFile.of(campaign(three_eras(), 5, 20))).replace(`"cost":15`, `"cost":-15`)
-  expect parse(text) fails Unreadable {
-    why: `"technologies[1].cost": must be a whole number from 1 to 999,999`,
-  }
+  expect refusal_of(text)
+    == `The card "Song" has -15 for its "cost". That must be a whole number from 1 to 999,999.`
 }
+
+test "the range that a refusal gives is just what's accepted" {
+  (path, low, high) = each(
+    ("income", 1, 9999),
+    ("turns", 1, 500),
+    ("long_wait", 1, 500),
+    ("eras/1/opens_at", 0, 999),
+    ("technologies/2/cost", 1, 999_999),
+    ("technologies/2/bonus", 0, 9999),
+  )
+
+  number = each(low - 1, low, high, high + 1)
+  why = refusal_of(pair_with(path.split('/').list(), "{number}"))
+  expect (why is none) == (low <= number <= high)
+  if why is some(text) { expect text.ends_with("from {low} to {high.with_commas()}.") }
+}
+
+expect refusal_of(pair.replace("[1]", `[1, "Pottery"]`))
+  == `The card "Writing" has "Pottery" in its "needs". That must be a list of cards' ids.`
+
+expect refusal_of(pair.replace(`"Late",`, `"Late"`))
+  == "The file isn't valid JSON. It goes wrong on line 2, at column 46."
+
+expect refusal_of(pair[..40]) == "The file isn't valid JSON, since it ends too soon."
+
+expect refusal_of("[".repeat(5000) + "]".repeat(5000))
+  == "The board is a list, but must be an object, with its fields between \{ and }."
+
+const readme: [u8] = embed "../../../README.md"
+
+// So the file that it shows is the one that these tests open.
+expect readme.contains(pair)
 
 const sample_file: [u8] = embed "../samples/far_shore.json"
 

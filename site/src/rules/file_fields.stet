@@ -1,22 +1,146 @@
-// The fields that each part of a file may have.
+// The fields that each part of a file may have, and what to tell a designer who gets one wrong.
 import json { Node }
-import ./design_file { Unreadable }
+import scan
+import ./design { Turns }
+import ./game { Income }
+import ./tree { Bonus, Cost, Gate, Id, Name }
+import ../words
 
-const board_fields: List<Str> = [
-  "title", "income", "turns", "long_wait", "goal", "eras", "technologies",
-]
+pub type Part = board | era | card
 
-const era_fields: List<Str> = ["name", "opens_at"]
-const card_fields: List<Str> = ["id", "name", "era", "cost", "bonus", "needs"]
+table Field    | is_needed: Bool | rule: Str {
+  title        | true            | "text that isn't blank"
+  income       | true            | "a whole number from 1 to 9,999"
+  turns        | true            | "a whole number from 1 to 500"
+  long_wait    | true            | "a whole number from 1 to 500"
+  goal         | false           | "a card's id, or null"
+  eras         | true            | "a list of eras"
+  technologies | true            | "a list of cards"
+  id           | true            | "a whole number of up to 18 digits"
+  name         | true            | "text that isn't blank"
+  opens_at     | false           | "a whole number from 0 to 999"
+  era          | true            | "an era's number, counted from 0"
+  cost         | true            | "a whole number from 1 to 999,999"
+  bonus        | true            | "a whole number from 0 to 9,999"
+  needs        | false           | "a list of cards' ids"
+}
 
-// Fails if the board, an era or a card has a field that it shouldn't.
-pub fn check(text: Str) fails Unreadable {
-  {
-    file = json.parse(text)
-    file.deny_unknown_names(board_fields)
-    for era in file.at("eras").items() { era.deny_unknown_names(era_fields) }
-    for card in file.at("technologies").items() { card.deny_unknown_names(card_fields) }
-  } catch error {
-    fail Unreadable { why: "{error}" }
+table fields_of(part: Part) -> List<Field> {
+  :board => [:title, :income, :turns, :long_wait, :goal, :eras, :technologies]
+  :era   => [:name, :opens_at]
+  :card  => [:id, :name, :era, :cost, :bonus, :needs]
+}
+
+fn Field.accepts(self, value: Node) -> Bool {
+  match self {
+    :title | :name => reads_as<Name>(value)
+    :income => reads_as<Income>(value)
+    :turns | :long_wait => reads_as<Turns>(value)
+    :goal => reads_as<Id?>(value)
+    :eras | :technologies => value.value() is :list(_)
+    :id => reads_as<Id>(value)
+    :opens_at => reads_as<Gate>(value)
+    :era => reads_as<Size>(value)
+    :cost => reads_as<Cost>(value)
+    :bonus => reads_as<Bonus>(value)
+    :needs => value.value() is :null or reads_as<List<Id>>(value)
   }
+}
+
+fn reads_as<T: json.Json + Owned>(value: Node) -> Bool {
+  _ = value.decode<T>() catch _ { return false }
+  true
+}
+
+// The first thing that's wrong with the file's JSON or its fields, in whole sentences.
+pub fn mistake_in(text: Str) -> Text? {
+  if text.is_blank() { return "The file is empty." }
+  options = json.Options { allow_duplicates: true, keep_deeper_raw: true }
+  file = json.parse_with(text, options) catch error { return broken_json(text, error.offset) }
+  if complaint(:board, file.root()) is some(wrong) { return "The board {wrong}" }
+  mistake_in_list(:era, file.at("eras")) else mistake_in_list(:card, file.at("technologies"))
+}
+
+fn broken_json(text: Str, offset: Size?) -> Text {
+  at = offset else return "The file isn't valid JSON."
+  if at >= text.size { return "The file isn't valid JSON, since it ends too soon." }
+  scan.Position { line, column } = scan.position(text, at)
+  "The file isn't valid JSON. It goes wrong on line {line}, at column {column}."
+}
+
+fn mistake_in_list(part: Part, list: Node) -> Text? {
+  items = (try list.as_list()).list()
+  for at, item in items {
+    wrong = complaint(part, item) else continue
+    names = items.map(other => Name.of(try other.at("name").as_text()))
+    return "{subject(part, names, at)} {wrong}"
+  }
+
+  none
+}
+
+// What's wrong with one part, as the rest of a sentence that begins with its name.
+fn complaint(part: Part, object: Node) -> Text? {
+  members = object.as_object()?.list()
+    else return "is {shown(object)}, but must be an object, with its fields between \{ and }."
+
+  fields = fields_of(part)
+  if members.first_where(member => fields.all(field => field.name != member.name))
+      is some(unknown) {
+    allowed = words.listed(fields.map(field => quoted(field.name)))
+    return "has an unknown field, {quoted(unknown.name)}. The fields allowed there are {allowed}."
+  }
+
+  for field in fields {
+    name = quoted(field.name)
+    match members.filter(member => member.name == field.name) {
+      [] => if field.is_needed { return "has no {name}. That must be {field.rule}." }
+      [only] => if not field.accepts(only.value) {
+        return "has {culprit(field, only.value)} its {name}. That must be {field.rule}."
+      }
+      else => return "has {name} more than once."
+    }
+  }
+
+  none
+}
+
+fn culprit(field: Field, value: Node) -> Text {
+  if field == :needs and value.as_list()?.list() is some(needs) {
+    if needs.first_where(need => not reads_as<Id>(need)) is some(wrong) {
+      return "{shown(wrong)} in"
+    }
+  }
+
+  "{shown(value)} for"
+}
+
+fn shown(value: Node) -> Text {
+  match value.value() {
+    :list(_) => "a list"
+    :object(_) => "an object"
+    :text(text) => quoted(text)
+    else => shortened(value.json())
+  }
+}
+
+// An era or a card at the start of a sentence. Its place is given if its name doesn't pick it out.
+pub fn subject(part: Part, names: [Name?], at: Size) -> Text {
+  called = mention(part, names, at)
+  called[..1].upper_ascii() + called[1..]
+}
+
+// The same in the middle of a sentence.
+pub fn mention(part: Part, names: [Name?], at: Size) -> Text {
+  place = "{part.name} {at + 1} in the list"
+  name = quoted(names[at] else return place)
+  is_shared = names.count(other => other.map(text => quoted(text)) == name) > 1
+  if is_shared { "{place}, {name}," } else { "the {part.name} {name}" }
+}
+
+fn quoted(text: Str) -> Text { json.quote(shortened(text)) }
+
+// A file can hold text of any length, and a message has to fit the window.
+fn shortened(text: Str) -> Text {
+  if text.size <= 120 { text } else { "{text.first_bytes(120)}…" }
 }
