@@ -1,0 +1,1 @@
+// The text of a saved board that couldn't be read.
