@@ -10,6 +10,7 @@ import ./rules/design { Design }
 import ./rules/design_file { DesignFile }
 import ./samples/samples { Sample }
 import ./selection
+import ./unread
 import ./workspace
 
 pub view BoardsMenu() {
@@ -29,12 +30,28 @@ pub view BoardsMenu() {
       >
         <Icon name={icons.upload}/>"Open a file"
       </uploads.FileButton>
+      <UnreadChoices/>
       <small>"Start over from"</small>
       for sample in Sample.all {
         <button class="ghost" on.click={switch_to(sample.design())}>{sample.label}</button>
       }
     </div>
   </menus.Popover>
+}
+
+// This looks in the browser's storage each time that the menu opens.
+view UnreadChoices() {
+  var has_text = unread.exists()
+
+  if @has_text {
+    <small>"A saved board couldn't be read"</small>
+    <button class="ghost" on.click={menus.close_popover(); unread.download()}>
+      <Icon name={icons.download}/>"Download the unreadable board"
+    </button>
+    <button class="ghost danger" on.click={menus.close_popover(); unread.ask_to_discard()}>
+      <Icon name={icons.trash_2}/>"Discard the unreadable board"
+    </button>
+  }
 }
 
 fn download() {

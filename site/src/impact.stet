@@ -1,6 +1,7 @@
 // The line under the board, which says what a drag would do or what the last edit did.
 import ./outcome
 import ./rules/comparison { Comparison, Tally }
+import ./unread
 import ./words
 import ./workspace
 
@@ -18,6 +19,8 @@ pub view Impact() {
     </p>
     if outcome.comparison is not none and not outcome.is_preview {
       <button class="ghost small" on.click={workspace.forget_previous()}>"Hide changes"</button>
+    } else if outcome.comparison is none and workspace.is_saved_board_unreadable {
+      <button class="small" on.click={unread.download()}>"Download its text"</button>
     }
   </div>
 }

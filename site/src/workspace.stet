@@ -1,4 +1,5 @@
 // The design that's being worked on, which is saved in the browser, and its history.
+import json
 import router
 import storage
 import extra/undo
@@ -9,6 +10,7 @@ import ./rules/edits { Edit }
 import ./rules/report { Report }
 import ./rules/saved
 import ./samples/samples { Sample }
+import ./unread
 
 // Earlier versions of the page kept the board here. It's only read, and stands in until an edit.
 live former_store =
@@ -45,10 +47,15 @@ task guard_unsaved_work {
   await router.ask_before_leaving("This board couldn't be saved. Leave without downloading it?")
 }
 
+// Changes the newest saved board.
+fn save<R: Owned, E>(change: pure fn(edit DesignFile) -> R fails E) -> R fails E {
+  unread.keeping_texts(() => @store.change(change))
+}
+
 // Makes an edit as one step of the history. If it's refused, the designer is told why.
 pub fn make(change: Edit) -> ignorable Bool {
   old_report = copy @report
-  (before, after) = @store.change(file => {
+  (before, after) = save(file => {
     was = copy file
     file = saved.edited(file, change)
     (was, copy file)
@@ -68,11 +75,20 @@ pub fn make(change: Edit) -> ignorable Bool {
 // Another board takes this one's place, as a step that can be undone.
 pub fn replace_with(other: Design) {
   forget_previous()
-  @history.record(@store.change(file => replace(edit file, DesignFile.of(other))))
+  @history.record(save(file => replace(edit file, DesignFile.of(other))))
 }
 
 // Takes in another tab's save, if this one has missed it.
 pub fn catch_up() { @store.read_again() }
+
+pub fn save_again() { unread.keeping_texts(() => @store.set(copy @store.value)) }
+
+// Reading a large board is slow, so the text of one that's been read already is known by sight.
+pub fn can_read(text: Str) -> Bool {
+  text == json.encode(@store.value)
+    or text == json.encode(@former_store.value)
+    or saved.from_text(text) is not none
+}
 
 pub fn forget_previous() { @previous = none }
 
@@ -96,5 +112,5 @@ pub fn step_forward() {
 fn step_to(file: DesignFile) {
   forget_previous()
   shown = copy @store.value
-  @store.change(newest => if newest == shown { newest = file })
+  save(newest => if newest == shown { newest = file })
 }
