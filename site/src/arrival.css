@@ -29,7 +29,7 @@ small { color: inherit; font-size: 0.625rem }
 
 .hourglass {
   position: absolute;
-  inset: auto -0.1875rem -0.375rem auto;
+  inset: auto -0.125rem -0.625rem auto;
   display: flex;
   padding: 0.125rem;
   border-radius: 50%;
@@ -39,10 +39,16 @@ small { color: inherit; font-size: 0.625rem }
 
 .hourglass :global(svg) { width: 0.5625rem; height: 0.5625rem; stroke-width: 3 }
 
-.arrival:has(.shift) { gap: 0.125rem; box-shadow: inset 0 -2px currentColor }
-.shift { color: var(--foreground); font-size: 0.625rem; letter-spacing: -0.02em }
-.fresh .shift { color: inherit }
+/* A shift hangs under its chip, in room that the card always leaves for it. */
+.shift {
+  position: absolute;
+  top: 100%;
+  padding: 0 0.1875rem;
+  border-radius: 0 0 0.25rem 0.25rem;
+  background: var(--foreground);
+  color: var(--background);
+  line-height: 0.75rem;
+  white-space: nowrap;
+}
 
-/* A turn of three digits leaves little room for its shift. */
-.arrival.crowded { gap: 0; font-size: 0.625rem }
-.crowded .shift { font-size: 0.5625rem }
+.waited .shift { inset-inline-start: 0; padding-inline: 0.125rem }

@@ -51,7 +51,6 @@ pub view Arrival(run: Run, tech: Tech) {
     class.found={@stage is :found(_)}
     class.fresh={@stage == :found(playback.turn) and not playback.is_at_end}
     class.waited={@wait is not none}
-    class.crowded={@shift != :same and @stage is :found(turn) and turn >= 100}
     data-player={run.player.name}
     data-tip={@label}
     role="img"
@@ -60,7 +59,7 @@ pub view Arrival(run: Run, tech: Tech) {
     if @stage is :saving(points) {
       <span class="savings" style.width="{points * 100 / tech.cost}%"></span>
     }
-    if @shift == :same { <small>{run.player.label[..1]}</small> }
+    <small class="letter">{run.player.label[..1]}</small>
     match @stage {
       :found(turn) => <b>"{turn}"</b>
       :saving(_) => <b>"…"</b>

@@ -4,7 +4,7 @@
   box-sizing: border-box;
   width: 100%;
   height: var(--card-height);
-  padding: 0.375rem 0.5rem 0.4375rem;
+  padding: 0.25rem 0.5rem 0.8125rem;
   border: 1px solid var(--edge);
   border-radius: 0.5rem;
   background: var(--card);
@@ -26,7 +26,7 @@
 .figures { display: flex; gap: 0.5rem; overflow: hidden; color: var(--muted-foreground); font-size: 0.75rem; white-space: nowrap }
 .bonus { color: var(--success) }
 
-.arrivals { display: grid; grid-template-columns: repeat(4, minmax(0, 1fr)); gap: 0.1875rem; height: 1.25rem; font-size: 0.75rem }
+.arrivals { display: grid; grid-template-columns: repeat(4, minmax(0, 1fr)); gap: 0.1875rem; height: 1.125rem; font-size: 0.75rem }
 
 .verdict {
   grid-column: 1 / -1;
@@ -34,7 +34,7 @@
   background: var(--secondary);
   color: var(--muted-foreground);
   font-style: italic;
-  line-height: 1.25rem;
+  line-height: 1.125rem;
   text-align: center;
 }
 

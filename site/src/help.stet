@@ -26,7 +26,7 @@ pub view Help() {
         </li>
         <li>
           <b>"The numbers. "</b>
-          "They're the turns on which Thrifty, Rusher, Investor and Beeliner got the card. An hourglass marks a long wait, and a small figure says how far your last change moved the turn."
+          "They're the turns on which Thrifty, Rusher, Investor and Beeliner got the card. An hourglass marks a long wait, and a tag under a turn says how far your last change moved it."
         </li>
         <li>
           <b>"Ties. "</b>
