@@ -9,7 +9,7 @@ import ./commands
 import ./help { Help }
 import ./impact { Impact }
 import ./inspector { Inspector }
-import ./overview { Overview }
+import ./overview { Findings, Overview }
 import ./selection
 import ./timeline { Timeline }
 import ./toolbar { Toolbar }
@@ -28,6 +28,7 @@ view Page() {
     <aside id="panel" class="panel" aria-label="Details" tabindex="-1">
       if selection.tech is some(tech) {
         <Inspector key={tech.id} tech={tech}/>
+        <Findings/>
       } else {
         <Overview/>
       }

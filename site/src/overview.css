@@ -1,7 +1,7 @@
-.overview { display: grid; gap: 0.625rem; grid-template-columns: minmax(0, 1fr); overflow-wrap: anywhere }
+.overview, .findings { display: grid; gap: 0.625rem; grid-template-columns: minmax(0, 1fr); overflow-wrap: anywhere }
 
 h2 { margin: 0; font-family: var(--font-heading); font-size: 1.25rem; font-weight: 700 }
-h2:not(:first-child) { padding-top: 0.75rem; border-top: 1px solid var(--border) }
+h2:not(:first-child), .findings h2 { padding-top: 0.75rem; border-top: 1px solid var(--border) }
 p { margin: 0 }
 
 details { margin: 0; padding: 0; border: 0 }

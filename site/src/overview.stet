@@ -1,4 +1,5 @@
 // What the side panel shows while no card is open: the settings, the findings and the players.
+// The findings also show under an open card.
 import icons { Icon }
 import ./findings { Finding, Kind }
 import ./outcome
@@ -8,11 +9,23 @@ import ./settings { Settings }
 import ./workspace
 
 pub view Overview() {
-  live groups = Kind.all.map(kind => (kind, findings.of_kind(outcome.report, kind)))
-
   <section class="overview" aria-label="Overview">
     <h2>"The campaign"</h2>
     <Settings/>
+    <Findings/>
+    <h2>"The players"</h2>
+    <dl>
+      for player in Player.all {
+        <div data-player={player.name}><dt>{player.label}</dt> <dd>{player.habit}</dd></div>
+      }
+    </dl>
+  </section>
+}
+
+pub view Findings() {
+  live groups = Kind.all.map(kind => (kind, findings.of_kind(outcome.report, kind)))
+
+  <section class="findings" aria-label="Findings">
     <h2>"What the players found"</h2>
     if workspace.design.tree.techs.is_empty() {
       <p class="muted">"There's nothing to research yet. Add a technology to an era."</p>
@@ -26,12 +39,6 @@ pub view Overview() {
         <Group kind={kind} found={found}/>
       }
     }
-    <h2>"The players"</h2>
-    <dl>
-      for player in Player.all {
-        <div data-player={player.name}><dt>{player.label}</dt> <dd>{player.habit}</dd></div>
-      }
-    </dl>
   </section>
 }
 

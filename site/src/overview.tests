@@ -46,12 +46,32 @@ test "each locked era is explained" {
   ]
 }
 
-test "a finding opens its card, and closing the card brings the findings back" {
+test "a finding opens its card, and closing the card brings the settings back" {
   tab = open_tab("/")
   tab.click(role(:button, "Beeliner waits 17 turns for Steel"))
   expect tab.value("Name") == "Steel" and tab.is_visible("Turn 50, after a wait of 17")
   tab.click("Close card")
-  expect tab.is_visible("What the players found")
+  expect tab.is_visible("What the players found") and tab.is_visible("The campaign")
+}
+
+test "the findings stay under an open card, follow its edits and open another" {
+  tab = open_tab("/")
+  tab.resize(each(1280, 360), 720)
+  tab.click("Edit Pottery")
+  expect tab.count(css("[data-kind=long_wait] li")) == 2
+  enter(tab, "Cost", "60")
+  expect tab.value("Name") == "Pottery"
+  waits = tab.texts(css("[data-kind=long_wait] .subject"))
+  expect waits.size == 3 and waits[2] == "Beeliner waits 11 turns for Iron Working"
+  expect tab.texts(css("[data-kind=unchosen] .subject"))
+    == ["War Elephants", "Alchemy", "Steam Engine", "Railways"]
+  expect tab.bounding_box(css(".findings")).y > tab.bounding_box("Delete").y
+
+  // The list is below the window, so the panel has to go back to its top.
+  tab.click(role(:button, "Steam Engine"))
+  wait(1s)
+  expect tab.value("Name") == "Steam Engine"
+  expect tab.bounding_box(css("#panel")).y < tab.bounding_box("Name").y < 720.0
 }
 
 test "a finding's card is scrolled into sight" {

@@ -16,6 +16,7 @@ pub live family = Family.of(workspace.design.tree, @in_focus)
 pub fn select(id: Id) {
   (@chosen, @pointed_at) = (id, none)
   Window.scroll_into_view("card-{id}")
+  Window.scroll("panel", 0, 0)
   Window.focus("panel")
 }
 
