@@ -10,7 +10,9 @@ import ./workspace
 
 pub view Timeline() {
   var ledger_of: Player? = none
+  var is_folded = false
   live turns = workspace.design.turns
+  live fold_label = if @is_folded { "Unfold the timeline" } else { "Fold the timeline" }
 
   <section class="timeline" aria-label="Timeline">
     <div class="controls">
@@ -35,9 +37,22 @@ pub view Timeline() {
         on.input={playback.go_to(value)}
       />
     </div>
-    <p class="clock">"Turn " <b>"{playback.turn}"</b> " of {@turns}"</p>
-    for run in outcome.report.runs {
-      <Lane run={run} on.open_ledger={@ledger_of = run.player}/>
+    <div class="ending">
+      <p class="clock">"Turn " <b>"{playback.turn}"</b> " of {@turns}"</p>
+      <button
+        class="ghost icon small"
+        aria-label={@fold_label}
+        aria-expanded={not @is_folded}
+        data-tip={@fold_label}
+        on.click={@is_folded = not @is_folded}
+      >
+        <Icon name={if @is_folded { icons.chevron_up } else { icons.chevron_down }}/>
+      </button>
+    </div>
+    if not @is_folded {
+      for run in outcome.report.runs {
+        <Lane run={run} on.open_ledger={@ledger_of = run.player}/>
+      }
     }
     if @ledger_of is some(player) { <Ledger first={player} on.close={@ledger_of = none}/> }
   </section>

@@ -1,5 +1,5 @@
-import test_tabs { BrowserTab, css, open_tab, wait }
-import ./helpers { enter, open_board, turns_on }
+import test_tabs { BrowserTab, css, open_tab, role, wait }
+import ./helpers { card, column, enter, open_board, turns_on }
 
 with test_tabs
 
@@ -85,4 +85,39 @@ test "an era's band and a player's savings are drawn to scale" {
   chip = tab.bounding_box(css("[data-name=Writing] [data-player=investor]"))
   saved = tab.bounding_box(css("[data-name=Writing] .savings"))
   expect (saved.width / chip.width * 30.0).round() == 24.0
+}
+
+fn whole_cards(tab: BrowserTab, era: Str) -> Int {
+  board = tab.bounding_box(css(".scroller"))
+  column(tab, era).count(name => {
+    box = tab.bounding_box(card(name))
+    board.y <= box.y and box.y + box.height <= board.y + board.height
+  })
+}
+
+test "folding the timeline makes room for more cards, and isn't an edit" {
+  tab = open_tab("/")
+  tab.resize(1280, 720)
+  expect whole_cards(tab, "Ancient") == 4
+  tab.click("Fold the timeline")
+  expect whole_cards(tab, "Ancient") == 6 and tab.count(css(".lane")) == 0
+  tab.click("Play")
+  wait(2100ms)
+  tab.click("Pause")
+  expect clock(tab) == "Turn 12 of 90"
+  tab.type("Turn", "7")
+  expect turns_on(tab, "Mining") == "7 7 · 4" and tab.is_disabled("Undo")
+  tab.click("Unfold the timeline")
+  expect tab.texts(css(".lane .player")) == ["Thrifty", "Rusher", "Investor", "Beeliner"]
+}
+
+test "the timeline folds and unfolds by the keys" {
+  tab = open_tab("/")
+  tab.press_in("Turn", "tab")
+  expect tab.attribute(role(:button, "Fold the timeline"), "aria-expanded") == "true"
+  tab.press("enter")
+  expect tab.count(css(".lane")) == 0
+  expect tab.attribute(role(:button, "Unfold the timeline"), "aria-expanded") == "false"
+  tab.press("space")
+  expect tab.count(css(".lane")) == 4
 }
