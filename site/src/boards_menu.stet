@@ -45,10 +45,22 @@ view UnreadChoices() {
 
   if @has_text {
     <small>"A saved board couldn't be read"</small>
-    <button class="ghost" on.click={menus.close_popover(); unread.download()}>
+    <button
+      class="ghost"
+      on.click={
+        menus.close_popover()
+        unread.download()
+      }
+    >
       <Icon name={icons.download}/>"Download the unreadable board"
     </button>
-    <button class="ghost danger" on.click={menus.close_popover(); unread.ask_to_discard()}>
+    <button
+      class="ghost danger"
+      on.click={
+        menus.close_popover()
+        unread.ask_to_discard()
+      }
+    >
       <Icon name={icons.trash_2}/>"Discard the unreadable board"
     </button>
   }
