@@ -1,7 +1,7 @@
-import test_tabs { BrowserTab, css, open_blank_tab, open_tab }
+import test_tabs { BrowserTab, TabStorageArea, css, open_blank_tab, open_tab }
 import ./helpers { enter, open_file, start_from, turns_on }
 import ./rules/design_file
-import ./rules/helpers as files { pair }
+import ./rules/helpers as files { pair, pair_and }
 
 with test_tabs
 
@@ -51,7 +51,7 @@ test "a board still opens after a tab has starred a card that another had delete
   tab.click("Edit Writing")
   tab.store(:unsent, "design", pair.replace(`"id": 2`, `"id": 4`), is_heard: false)
   tab.click("Beeline for this")
-  expect tab.stored(:unsent, "design") is some(text) and text.contains(`"goal":2`)
+  expect tab.stored(:unsent, "design") is some(text) and not text.contains("goal")
   tab.reload()
   expect turns_on(tab, "Writing") == "6 6 6 6"
   tab.click("Boards")
@@ -59,6 +59,13 @@ test "a board still opens after a tab has starred a card that another had delete
   other = open_tab("/", browser: "laptop")
   open_file(other, tab.downloads()[0].text())
   expect turns_on(other, "Writing") == "6 6 6 6"
+}
+
+test "a board that an earlier version saved with a goal that's no card still opens" {
+  tab = open_tab("/")
+  tab.store(each(TabStorageArea.unsent, TabStorageArea.local), "design", pair_and(`"goal": 99`))
+  tab.reload()
+  expect turns_on(tab, "Writing") == "6 6 6 6" and not tab.is_visible("Download its text")
 }
 
 // Each way in which the page saves.

@@ -22,8 +22,6 @@ pub fn Design.goal_card(self) -> Tech? {
   @tree.cards().min_by(tech => (-tech.era, -tech.cost))
 }
 
-pub spec fn Design.has_stray_goal(self) -> Bool { @goal is some(id) and not @tree.techs.has(id) }
-
 // The two differ in nothing but their trees.
 pub spec fn Design.has_campaign_of(self, other: Design) -> Bool {
   (@title, @income, @turns, @long_wait, @goal)

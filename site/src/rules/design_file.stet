@@ -62,7 +62,9 @@ spec fn DesignFile.has_built(self, tree: Tree) -> Bool {
 pub fn DesignFile.of(design: Design) -> DesignFile {
   claim result.lists(design.tree) and result.is_sound()
 
-  Design { title, income, turns, long_wait, goal, tree } = design
+  // A tab can star a card that another has just deleted, and a file with that goal wouldn't open.
+  Design { title, income, turns, long_wait, tree, .. } = design
+  goal = if design.goal is some(id) and tree.techs.has(id) { design.goal } else { none }
   DesignFile { title, income, turns, long_wait, goal, eras: tree.eras, technologies: tree.cards() }
 }
 
@@ -147,9 +149,9 @@ pub fn parse(text: Str) -> Design {
     }
   }
 
-  // What `write` gave is read as the same board. A board that's shown never has a stray goal.
+  // What `write` gave is read as the same board.
   claim every design: Design {
-    if json.means_as_saved(text, DesignFile.of(design)) and not design.has_stray_goal() {
+    if json.means_as_saved(text, DesignFile.of(design)) {
       succeeds and result.is_same_board(design)
     }
   }

@@ -28,6 +28,10 @@ test "whatever a designer does can be saved and read back" (changes: List<Edit>)
   expect design_file.parse(design_file.write(design)).tree.columns() == design.tree.columns()
 }
 
+test "a board on which a missing card was starred is written as a file that opens" {
+  expect design_file.parse(design_file.write(apply(start(), :set_goal(0)))).goal is none
+}
+
 // The order settles the players' ties, and no claim on an edit speaks of it.
 test "an edit that isn't a move leaves the cards in their order" (
   seed: Int,

@@ -7,7 +7,7 @@ import ./edits { Edit }
 import ./tree { Id }
 
 // What's in the browser's storage may have been written by anyone. Unlike a file, it may have a
-// goal that's no card, since a tab can star one that another tab has just deleted.
+// goal that's no card, since earlier versions of the page could save one.
 pub fn from_text(text: Str) -> DesignFile? {
   claim if result is some(file) { file.is_sound() }
   claim every design: Design {
