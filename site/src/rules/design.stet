@@ -22,6 +22,12 @@ pub fn Design.goal_card(self) -> Tech? {
   @tree.cards().min_by(tech => (-tech.era, -tech.cost))
 }
 
+// The Beeliner's goal, unless it's gone from this part of the tree.
+pub fn Design.goal_in(self, rest: Tree) -> Id? {
+  goal = try @goal_card()
+  if rest.techs.has(goal.id) { goal.id } else { none }
+}
+
 // The two differ in nothing but their trees.
 pub spec fn Design.has_campaign_of(self, other: Design) -> Bool {
   (@title, @income, @turns, @long_wait, @goal)

@@ -17,6 +17,9 @@ pub data Run { key player: Player, game: Game }
 // The way to an undiscovered card. `cost` and `bonus` add up the card and all that it still needs.
 data Route { id: Id, era: Size, cost: Int, bonus: Int }
 
+// `goal` is the Beeliner's card, and `early` is one that every player heads for once its era opens.
+data Targets { goal: Id?, early: Id? = none }
+
 type Lineages = Map<Id, Set<Id>>
 
 // There's one run for each player, in the players' order, and each is of this design's campaign.
@@ -39,13 +42,35 @@ pub spec fn is_game_of(game: Game, design: Design) -> Bool {
 pub fn play_all(design: Design) -> List<Run> {
   claim are_runs_of(result, design)
 
+  play_each(design, Targets { goal: design.goal_card()?.id })
+}
+
+// The same without a card and all that need it. No other card takes the place of a goal that's
+// gone.
+pub fn play_without(design: Design, id: Id) -> List<Run> {
+  claim are_runs_of(result, Design { ..design, tree: design.tree.without(id) })
+
+  rest = Design { ..design, tree: design.tree.without(id) }
+  play_each(rest, Targets { goal: design.goal_in(rest.tree) })
+}
+
+// The same with each player heading for a card, from when its era opens until it has it.
+pub fn play_early(design: Design, id: Id) -> List<Run> {
+  claim are_runs_of(result, design)
+
+  play_each(design, Targets { goal: design.goal_card()?.id, early: id })
+}
+
+fn play_each(design: Design, targets: Targets) -> List<Run> {
+  claim are_runs_of(result, design)
+
   (routes, lineages) = (first_routes(design.tree), all_lineages(design.tree))
   var runs = List<Run>()
   for i, player in Player.all {
     invariant runs.size == i
       and every j, run in runs { run.player == Player.all[j] and is_game_of(run.game, design) }
 
-    runs.push(Run { player, game: play(design, player, routes, lineages) })
+    runs.push(Run { player, game: play(design, player, routes, lineages, targets) })
   }
 
   runs
@@ -76,14 +101,19 @@ fn first_routes(tree: Tree) -> List<Route> {
 }
 
 // A player makes up its mind after each discovery, and saves until it can pay.
-fn play(design: Design, player: Player, take routes: List<Route>, lineages: Lineages) -> Game {
+fn play(
+  design: Design,
+  player: Player,
+  take routes: List<Route>,
+  lineages: Lineages,
+  targets: Targets,
+) -> Game {
   proved require are_lineages(lineages, design.tree)
     and are_routes(routes, Game(design.tree, design.income))
   claim is_game_of(result, design)
 
-  goal = design.goal_card()?.id
   var game = Game(design.tree, design.income)
-  var aim = choose(player, game, routes, lineages, goal)
+  var aim = choose(player, game, routes, lineages, targets)
   for _ in 0..design.turns {
     invariant identical(game.tree, design.tree)
       and are_routes(routes, game)
@@ -96,7 +126,7 @@ fn play(design: Design, player: Player, take routes: List<Route>, lineages: Line
     if aim is some(id) and game.has(id) {
       shorten(edit routes, design.tree.techs[id], lineages)
       proof routes_follow(before, game, old_routes, routes, id, lineages)
-      aim = choose(player, game, routes, lineages, goal)
+      aim = choose(player, game, routes, lineages, targets)
     }
   }
 
@@ -120,7 +150,13 @@ fn shorten(edit routes: List<Route>, found: Tech, lineages: Lineages) {
 // A player picks a target, and then the cheapest card on offer that leads there. With no target, or
 // no way to make for it yet, it picks the cheapest of all. The routes are in the board's order, so
 // a tie goes to the card that comes first.
-fn choose(player: Player, game: Game, routes: [Route], lineages: Lineages, goal: Id?) -> Id? {
+fn choose(
+  player: Player,
+  game: Game,
+  routes: [Route],
+  lineages: Lineages,
+  targets: Targets,
+) -> Id? {
   proved require are_routes(routes, game)
   claim game.is_sensible(result)
 
@@ -132,12 +168,14 @@ fn choose(player: Player, game: Game, routes: [Route], lineages: Lineages, goal:
   }
 
   open = routes.filter(route => game.is_open(route.era))
-  target = match player {
+  habit = match player {
     :thrifty => none
     :rusher => open.min_by(route => (-route.era, route.cost))?.id
     :investor => best_return(open)?.id
-    :beeliner => goal
+    :beeliner => targets.goal
   }
+
+  target = if open.any(route => route.id == targets.early) { targets.early } else { habit }
 
   // A route that costs only what its own card does has nothing else left on it.
   on_offer = open.filter(route => route.cost == game.tree.techs[route.id].cost)

@@ -1,5 +1,6 @@
 import ./gates
 import ./helpers { Few, Several, Sketch, busy_tree, campaign, three_eras }
+import ./model { Twist }
 import ./tree { Era, Tree }
 
 fn history(run: Run) -> Text {
@@ -47,31 +48,19 @@ test "with no cards, the points pile up" {
   expect play_all(campaign(Tree("Empty"), 3, 4)).all(run => run.game.turns[3].points == 12)
 }
 
-// A slow model of the players, which works everything out afresh on each turn.
-fn lacking(tree: Tree, id: Id, owned: [Id]) -> List<Tech> {
-  tree.cards().filter(tech => not owned.has(tech.id) and tree.lineage(id).has(tech.id))
+test "a player heads for a card once its era opens, and then returns to its habit" {
+  expect play_early(campaign(crossroads(), 10, 20), 6).map(history) == [
+    "Song 1, Nets 3, Ships 8, Seeds 11, Farms 14, Maps 16",
+    "Song 1, Nets 3, Ships 8, Maps 12, Seeds 15, Farms 18",
+    "Seeds 3, Nets 5, Ships 10, Farms 13, Song 14, Maps 16",
+    "Nets 2, Ships 7, Song 8, Seeds 11, Farms 14, Maps 16",
+  ]
 }
 
-fn model_aim(design: Design, player: Player, owned: [Id]) -> Tech? {
-  tree = design.tree
-  open = tree.cards().filter(tech => {
-    not owned.has(tech.id) and tree.eras[..tech.era + 1].all(era => owned.size >= era.opens_at)
-  })
-
-  on_offer = open.filter(tech => tech.needs.all(need => owned.has(need)))
-  target = match player {
-    :thrifty => none
-    :rusher => open.min_by(tech => (-tech.era, lacking(tree, tech.id, owned).sum(it => it.cost)))
-    :investor => open.min_by(tech => {
-      steps = lacking(tree, tech.id, owned)
-      cost = steps.sum(it => it.cost)
-      (-steps.sum(it => it.bonus) * 1_000_000 / cost, cost)
-    })
-    :beeliner => design.goal_card()
-  }
-
-  on_the_way = on_offer.filter(tech => target is some(end) and tree.lineage(end.id).has(tech.id))
-  on_the_way.min_by(tech => tech.cost) else on_offer.min_by(tech => tech.cost)
+test "the Beeliner keeps its goal without another card, and buys cheaply if the goal is gone" {
+  design = Design { ..campaign(crossroads(), 10, 20), goal: each(none, some(6)) }
+  expect history(play_without(design, 3)[3]) == "Nets 2, Ships 7, Song 8, Maps 12"
+  expect history(play_without(design, 2)[3]) == "Song 1, Seeds 4, Farms 7, Maps 9"
 }
 
 test "the players agree with a slow model" (sketch: Sketch, extra_income: Few, goal: Several?) {
@@ -87,21 +76,19 @@ test "they also agree on boards whose later eras open" (
 }
 
 fn expect_as_modeled(design: Design) {
-  for run in play_all(design) {
-    var owned = List<Id>(), points = 0, income: Int = design.income
-    for turn in 1..=30 {
-      points += income
-      if model_aim(design, run.player, owned) is some(tech) and points >= tech.cost {
-        expect run.game.turn_of(tech.id) == turn
-        points -= tech.cost
-        income += tech.bonus
-        owned.push(tech.id)
-      }
+  expect_games(play_all(design), design, :as_played)
+  for id in [0, 3] {
+    if not design.tree.techs.has(id) { continue }
+    expect_games(play_without(design, id), design, :without(id))
+    expect_games(play_early(design, id), design, :early(id))
+  }
+}
 
-      expect run.game.turns[turn - 1].points == points
-    }
-
-    expect run.game.found.size == owned.size
+fn expect_games(runs: [Run], design: Design, twist: Twist) {
+  for run in runs {
+    modeled = model.play(design, run.player, twist)
+    expect Map.of(run.game.found, made => (made.tech.id, made.turn)) == modeled.found
+    expect run.game.turns.map(turn => turn.points) == modeled.points
   }
 }
 

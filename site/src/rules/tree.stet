@@ -172,6 +172,26 @@ pub fn Tree.remove_tech(edit self, id: Id) {
   @order.retain(other => other != id)
 }
 
+// What's left when a technology is gone, along with all that need it, directly or not.
+pub fn Tree.without(self, id: Id) -> Tree {
+  claim result.is_left_of(self, id)
+
+  var techs = copy @techs
+  techs.retain((other, _) => not @lineage(other).has(id))
+  Tree { eras: @eras, order: @order.filter(other => techs.has(other)), techs }
+}
+
+// The gates and the cards that stay are as they were, so none of them needs one that's gone. A card
+// is gone only if it's `id`, or needs another that's gone.
+pub spec fn Tree.is_left_of(self, whole: Tree, id: Id) -> Bool {
+  @eras == whole.eras
+    and not @techs.has(id)
+    and (every other, tech in @techs { whole.techs.get(other) == tech })
+    and every other, tech in whole.techs {
+      @techs.has(other) or other == id or any need in tech.needs { not @techs.has(need) }
+    }
+}
+
 // A technology, its prerequisites, their prerequisites, and so on.
 pub fn Tree.lineage(self, id: Id) -> List<Id> {
   require @techs.has(id)

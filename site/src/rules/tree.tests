@@ -112,3 +112,10 @@ test "there's a limit to the eras" {
   while tree.eras.size < max_eras { tree.add_era(Era { name: "More" }) }
   expect tree.add_era(Era { name: "Too many" }) fails :too_many_eras
 }
+
+test "a card takes with it all that need it, directly or not, and the rest keep their order" {
+  var tree = chain()
+  tree.reorder(4, 1)
+  expect tree.without(1).cards().map(tech => tech.name) == ["Song"]
+  expect tree.without(3).cards().map(tech => tech.name) == ["Song", "Fire", "Kilns"]
+}
