@@ -87,3 +87,11 @@ pub const pair = """
 
 // The same with one more field on its board, such as `"goal": 3`.
 pub fn pair_and(field: Str) -> Text { pair.replace(`"income"`, field + `, "income"`) }
+
+// A Mill just pays for itself in 7 turns. Nobody can afford the Statue, which is the goal.
+pub fn mill_and_statue(turns: Int) -> Design {
+  var tree = Tree("Only")
+  tree.add_tech(1, "Mill", 0, 10, 2)
+  tree.add_tech(2, "Statue", 0, 999, 0)
+  campaign(tree, 5, turns)
+}
