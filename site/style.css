@@ -14,11 +14,17 @@
   --beeliner: light-dark(#8836ad, #d9a2f7);
 }
 
-/* Whatever belongs to a player or an era takes its color from these. */
+/* Whatever belongs to a player, a verdict or an era takes its color from these. */
 [data-player=thrifty] { --player: var(--thrifty) }
 [data-player=rusher] { --player: var(--rusher) }
 [data-player=investor] { --player: var(--investor) }
 [data-player=beeliner] { --player: var(--beeliner) }
+
+[data-verdict] { --verdict: var(--foreground) }
+[data-verdict=out_of_reach] { --verdict: var(--muted-foreground) }
+[data-verdict=pays] { --verdict: var(--success) }
+[data-verdict=pays_early] { --verdict: var(--warning) }
+[data-verdict=never_worth] { --verdict: var(--destructive) }
 
 [style*="--era"] {
   --era-hue: calc(75 + var(--era) * 62);

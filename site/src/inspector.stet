@@ -3,9 +3,9 @@ import icons { Icon }
 import text_search
 import widgets/combobox { MultiSelect, Option }
 import widgets/toasts
+import ./fates { Fates }
 import ./name_field { NameField }
 import ./outcome
-import ./rules/players { Run }
 import ./rules/tree { Tech }
 import ./selection
 import ./words
@@ -61,7 +61,7 @@ pub view Inspector(tech: Tech) {
       </select>
     </label>
     <Prerequisites tech={tech}/>
-    <Arrivals tech={tech}/>
+    <Fates id={tech.id}/>
     <footer>
       <button
         class="small"
@@ -112,41 +112,4 @@ view Prerequisites(tech: Tech) {
       </small>
     }
   </div>
-}
-
-view Arrivals(tech: Tech) {
-  <div class="field">
-    <h3>"Who gets it"</h3>
-    if outcome.report.why_unchosen(tech.id) is some(reason) {
-      <p class="reason">"Nobody. {words.reason(reason)}"</p>
-    } else {
-      <ul class="fates">
-        for run in outcome.report.runs { <Fate run={run} tech={tech}/> }
-      </ul>
-    }
-  </div>
-}
-
-view Fate(run: Run, tech: Tech) {
-  <li data-player={run.player.name}>
-    <b>{run.player.label}</b>
-    <div>
-      if run.game.turn_of(tech.id) is some(turn) {
-        <span class="turn">
-          "Turn {turn}"
-          if outcome.report.wait_for(run.player, tech.id) is some(wait) {
-            ", after a wait of {wait.turns()}"
-          }
-        </span>
-        if tech.bonus > 0 {
-          earned = tech.bonus * (run.game.turns.size - turn)
-          <small class.success={earned >= tech.cost}>
-            "Its bonus earns {earned.with_commas()} by the end"
-          </small>
-        }
-      } else {
-        <span class="turn muted">"Never"</span>
-      }
-    </div>
-  </li>
 }

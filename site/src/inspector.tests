@@ -35,17 +35,11 @@ test "a cost that's left half typed goes to its own card, and not to the next" {
   expect tab.texts(css("[data-name=Pottery] .cost")) == ["17 pts"]
 }
 
-test "the panel says when each player gets a card, and what it earns" {
+test "the panel says when each player gets a card, and what it leads to" {
   tab = open_tab("/")
   tab.click("Edit Banking")
-
-  // 14 a turn is paid for the 20, 37 and 40 turns that are left of 90.
-  expect tab.texts(css(".fates small")) == [
-    "Its bonus earns 280 by the end",
-    "Its bonus earns 518 by the end",
-    "Its bonus earns 560 by the end",
-  ]
-  expect tab.texts(css(".fates .turn")) == ["Turn 70", "Turn 53", "Turn 50", "Never"]
+  expect tab.texts(css(".fates tr > :nth-child(2) .turn"))
+    == ["Turn 70", "Turn 53", "Turn 50", "Never"]
   expect tab.is_visible("Leads to Factories.")
 }
 

@@ -49,7 +49,8 @@ test "each locked era is explained" {
 test "a finding opens its card, and closing the card brings the settings back" {
   tab = open_tab("/")
   tab.click(role(:button, "Beeliner waits 17 turns for Steel"))
-  expect tab.value("Name") == "Steel" and tab.is_visible("Turn 50, after a wait of 17")
+  expect tab.value("Name") == "Steel"
+  expect tab.texts(css(".fates td:has(small)")) == ["Turn 50 −2,249 after a wait of 17"]
   tab.click("Close card")
   expect tab.is_visible("What the players found") and tab.is_visible("The campaign")
 }

@@ -43,5 +43,11 @@ pub table sign(shift: Shift) -> Text {
   :lost          => "lost"
 }
 
+pub fn worth(points: Int) -> Text {
+  if points == 0 { return "0" }
+  "{if points > 0 { "+" } else { "−" }}{points.abs().with_commas()}"
+}
+
+expect [-1417, 0, 27].map(worth) == ["−1,417", "0", "+27"]
 expect listed([]) == "" and listed(["A"]) == "A" and listed(["A", "B", "C"]) == "A, B and C"
 expect who([:thrifty, :investor]) == "Thrifty and Investor" and who(Player.all) == "everyone"
