@@ -53,3 +53,24 @@
   text-overflow: ellipsis;
   white-space: nowrap;
 }
+
+/* The verdict is a tab on the card's top edge, so it takes none of the card's room. */
+.mark {
+  position: absolute;
+  inset: -0.4375rem auto auto 0.375rem;
+  display: flex;
+  align-items: center;
+  gap: 0.1875rem;
+  max-width: calc(100% - 0.75rem);
+  padding: 0 0.25rem;
+  border-radius: 0.25rem;
+  background: color-mix(in oklab, var(--verdict) 14%, var(--card));
+  color: var(--verdict);
+  font-size: 0.625rem;
+  line-height: 0.75rem;
+  white-space: nowrap;
+}
+
+.mark[data-verdict=never_worth] { background: var(--verdict); color: var(--card) }
+.mark span { overflow: hidden; text-overflow: ellipsis }
+.mark :global(svg) { flex: none; width: 0.625rem; height: 0.625rem; stroke-width: 2.5 }

@@ -1,11 +1,13 @@
 // A technology's card, with the turn on which each player discovered it.
 import icons { Icon }
 import ./arrival { Arrival }
+import ./fates
 import ./outcome
 import ./playback
 import ./rules/report { Reason }
 import ./rules/tree { Tech }
 import ./selection
+import ./weighing
 import ./words
 import ./workspace
 
@@ -13,6 +15,7 @@ pub view Card(tech: Tech) {
   // Nothing is known to be unchosen until the campaign is over.
   live reason = if playback.is_at_end { outcome.report.why_unchosen(tech.id) } else { none }
   live bound_for = outcome.brought_along_to(tech)
+  live weight = weighing.weight_of(tech.id)
 
   <div
     class="tech"
@@ -53,6 +56,13 @@ pub view Card(tech: Tech) {
         for run in outcome.report.runs { <Arrival run={run} tech={tech}/> }
       }
     </div>
+    if @weight is some(weight) {
+      <span class="mark" data-verdict={weight.verdict().name}>
+        <Icon name={fates.icon_for(weight.verdict())}/>
+        <span>{weight.verdict().label}</span>
+        if weight.best() is some(best) { <b>{words.worth(best)}</b> }
+      </span>
+    }
   </div>
 }
 

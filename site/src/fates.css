@@ -1,4 +1,4 @@
-.fates { --background: var(--card); display: grid; gap: 0.25rem; grid-template-columns: minmax(0, 1fr) }
+.fates { display: grid; gap: 0.25rem; grid-template-columns: minmax(0, 1fr) }
 h3 { margin: 0.375rem 0 0; font: inherit; font-weight: 500 }
 p { margin: 0 }
 
@@ -7,9 +7,10 @@ p { margin: 0 }
 
 .fates :global(table) { width: 100%; min-width: 0; table-layout: fixed; font-size: 0.8125rem }
 .fates :global(:is(th, td)) { height: auto; padding: 0.25rem 0; line-height: 1.3; vertical-align: top; white-space: normal }
-.fates :global(tr > :not(:first-child)) { padding-inline-start: 0.75rem }
+.fates :global(tr > :not(:first-child)) { padding-inline-start: 0.5rem }
 .fates :global(tr > :first-child) { width: 3.5rem; white-space: nowrap }
 
 b { color: var(--player) }
-.worth { float: inline-end; font-weight: 600; white-space: nowrap }
-small { display: block; clear: both; color: var(--muted-foreground) }
+.turn { margin-inline-end: 0.125rem }
+.worth { font-weight: 600; white-space: nowrap }
+small { display: block; color: var(--muted-foreground) }

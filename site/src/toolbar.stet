@@ -3,6 +3,7 @@ import icons { Icon }
 import ./boards_menu { BoardsMenu }
 import ./help
 import ./name_field { NameField }
+import ./weighing
 import ./workspace
 
 pub view Toolbar() {
@@ -14,6 +15,13 @@ pub view Toolbar() {
       current={workspace.design.title}
       on.rename={workspace.make(:set_title(value))}
     />
+    <div class="weighing">
+      <label>
+        <input type="checkbox" role="switch" checked={weighing.is_on} on.change={weighing.switch(checked)}/>
+        "Weigh the cards"
+      </label>
+      if weighing.is_on { <small class="weighed">"{weighing.done} of {weighing.total} weighed"</small> }
+    </div>
     <div class="tools">
       <button class="ghost" aria-label="Add an era" on.click={add_era()}>
         <Icon name={icons.plus}/><span class="wide-only">"Add an era"</span>
