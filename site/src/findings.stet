@@ -2,6 +2,7 @@
 import ./rules/gates
 import ./rules/report { Report }
 import ./rules/tree { Id, Tree }
+import ./rules/worth { Verdict, Weight }
 import ./words
 
 pub table Kind | title: Str {
@@ -10,18 +11,22 @@ pub table Kind | title: Str {
   skipped      | "Skipped eras"
   long_wait    | "Long waits"
   unchosen     | "Cards that nobody got"
+  never_worth  | "Never worth taking"
+  pays_early   | "Pays if taken early"
 }
 
 // `card` is the one to open, if the finding is about one.
 pub data Finding { subject: Text, detail: Text, card: Id? = none }
 
-pub fn of_kind(report: Report, kind: Kind) -> List<Finding> {
+pub fn of_kind(report: Report, weights: [Weight], kind: Kind) -> List<Finding> {
   match kind {
     :locked => about_eras(report, era => locked(report, era))
     :late => about_eras(report, era => late(report, era))
     :skipped => about_eras(report, era => skipped(report, era))
     :long_wait => long_waits(report)
     :unchosen => unchosen(report)
+    :never_worth => weighed(weights, :never_worth)
+    :pays_early => weighed(weights, :pays_early)
   }
 }
 
@@ -76,5 +81,16 @@ fn unchosen(report: Report) -> List<Finding> {
     subject: card.tech.name,
     detail: words.reason(card.reason),
     card: card.tech.id,
+  })
+}
+
+fn weighed(weights: [Weight], verdict: Verdict) -> List<Finding> {
+  worth.ranked(weights, verdict).map(weight => Finding {
+    subject: weight.tech.name,
+    detail: match weight.best() {
+      some(best) => "Its best worth is {words.worth(best)}."
+      none => "Nobody gets it in time, even by heading for it."
+    },
+    card: weight.tech.id,
   })
 }

@@ -1,11 +1,13 @@
 // What the side panel shows while no card is open: the settings, the findings and the players.
 // The findings also show under an open card.
 import icons { Icon }
+import ./fates
 import ./findings { Finding, Kind }
 import ./outcome
 import ./rules/players { Player }
 import ./selection
 import ./settings { Settings }
+import ./weighing
 import ./workspace
 
 pub view Overview() {
@@ -23,20 +25,23 @@ pub view Overview() {
 }
 
 pub view Findings() {
-  live groups = Kind.all.map(kind => (kind, findings.of_kind(outcome.report, kind)))
+  live groups = Kind.all.map(kind => (kind, findings.of_kind(outcome.report, weighing.shown, kind)))
 
   <section class="findings" aria-label="Findings">
     <h2>"What the players found"</h2>
     if workspace.design.tree.techs.is_empty() {
       <p class="muted">"There's nothing to research yet. Add a technology to an era."</p>
     } else {
-      if @groups.all(((_, found)) => found.is_empty()) {
+      if not weighing.is_pending and @groups.all(((_, found)) => found.is_empty()) {
         <p class="alert success">
           "No long waits and no skipped eras, and every card finds a taker."
         </p>
       }
       for (kind, found) in @groups if not found.is_empty() key kind {
         <Group kind={kind} found={found}/>
+      }
+      if weighing.is_on and weighing.done < weighing.total {
+        <p class="muted">"Still weighing, so there may be more."</p>
       }
     }
   </section>
@@ -48,6 +53,8 @@ table icon_for(kind: Kind) -> icons.Drawing {
   :skipped   => icons.fast_forward
   :long_wait => icons.hourglass
   :unchosen  => icons.ban
+  :never_worth => fates.icon_for(:never_worth)
+  :pays_early => fates.icon_for(:pays_early)
 }
 
 view Group(kind: Kind, found: List<Finding>) {

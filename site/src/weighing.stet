@@ -20,6 +20,12 @@ live is_shown = @is_current and outcome.cards.holding is none
 pub live done = if @is_current { @weights.size } else { 0 }
 pub live total = workspace.design.tree.techs.size
 
+// These are in the board's order.
+pub live shown: List<Weight> = if @is_shown { @weights.values() } else { [] }
+
+// The switch is on, and some verdict isn't on show.
+pub live is_pending = @is_on and @shown.size < @total
+
 pub fn weight_of(id: Id) -> Weight? {
   if @is_shown { @weights.get(id) } else { none }
 }

@@ -1,5 +1,7 @@
-import test_tabs { BrowserTab, becomes_true, css, open_tab, wait }
-import ./helpers { card, enter, hold_over, open_board, start_from }
+import test_tabs { BrowserTab, becomes_true, css, open_tab, role, wait }
+import ./helpers { card, enter, hold_over, open_board, open_file, start_from }
+import ./rules/design_file
+import ./rules/helpers as boards { mill_and_statue }
 
 with test_tabs
 
@@ -24,11 +26,19 @@ fn mark(tab: BrowserTab, name: Str) -> Text {
 
 fn paying(tab: BrowserTab) -> Int { tab.count(css(".mark[data-verdict=pays]")) }
 
+const both_lists = "[data-kind=never_worth], [data-kind=pays_early]"
+
+fn listed(tab: BrowserTab, kind: Str) -> List<Text> {
+  tab.texts(css("[data-kind={kind}] li")).map(line => line.replace("Its best worth is ", ""))
+}
+
+fn shows_no_verdicts(tab: BrowserTab) -> Bool { tab.count(css(".mark, {both_lists}")) == 0 }
+
 test "the switch marks each card, and changes nothing else" {
   tab = open_board()
   games = css(".arrivals, .lane, .trouble, .impact")
   (played, boxes) = (tab.texts(games), tab.bounding_boxes(css(".tech, .arrivals")))
-  expect not tab.is_checked(the_switch) and marks(tab).is_empty() and progress(tab).is_empty()
+  expect not tab.is_checked(the_switch) and shows_no_verdicts(tab) and progress(tab).is_empty()
   weigh_all(tab)
   expect mark(tab, "Mining") == "Pays +2,935" and paying(tab) == 15
   expect mark(tab, "Astronomy") == "Pays if taken early +27"
@@ -60,16 +70,16 @@ test "starting over from a sample weighs that" {
   }
 }
 
-test "a drag hides the marks, even before the card has left its place" {
+test "a drag hides the marks and lists, even before the card has left its place" {
   tab = open_board()
   weigh_all(tab)
   resting = marks(tab)
   tab.press_in("Move Banking", "space")
-  expect marks(tab).is_empty()
+  expect shows_no_verdicts(tab)
   tab.press("escape")
   expect marks(tab) == resting
   hold_over(tab, "Banking", "Philosophy")
-  expect marks(tab).is_empty()
+  expect shows_no_verdicts(tab)
   tab.pointer_up()
   finish(tab)
   expect marks(tab).size == 25 and marks(tab) != resting
@@ -84,4 +94,70 @@ test "the switch and its count keep clear of the other tools" {
     expect tab.bounding_boxes(css(".weighing > *")).all(box => not box.overlaps(tools))
     expect not tab.overflows_horizontally(css("html, .weighing, .weighing > *"))
   }
+}
+
+fn expect_five_ages_lists(tab: BrowserTab) {
+  expect listed(tab, "never_worth") == [
+    "War Elephants Nobody gets it in time, even by heading for it.",
+    "Railways −1,417.",
+    "Alchemy −1,236.",
+    "Steam Engine −426.",
+    "Electricity −356.",
+    "Factories −267.",
+    "Printing Press −61.",
+  ]
+  expect listed(tab, "pays_early") == ["Astronomy +27."]
+}
+
+test "the findings gain two lists, whose cards can be opened" {
+  tab = open_tab("/")
+  old_findings = css(".findings details:not({both_lists})")
+  before = tab.texts(old_findings)
+  weigh_all(tab)
+  expect_five_ages_lists(tab)
+  expect tab.texts(old_findings) == before
+  tab.type("Turn", "7")
+  tab.click(role(:button, "Astronomy"))
+  expect tab.value("Name") == "Astronomy"
+  expect_five_ages_lists(tab)
+}
+
+test "an edit or an Undo takes the verdicts away at once, and brings new ones" {
+  set_time_limit(120s)
+  tab = open_tab("/")
+  weigh_all(tab)
+  tab.click("Edit Printing Press")
+  enter(tab, "Cost", "200")
+  expect shows_no_verdicts(tab) and progress(tab) == ["0 of 25 weighed"]
+  finish(tab)
+  expect mark(tab, "Printing Press") == "Pays +86"
+  expect mark(tab, "Astronomy") == "Never worth taking −10"
+  expect listed(tab, "pays_early").is_empty()
+  tab.click("Undo")
+  expect shows_no_verdicts(tab)
+  finish(tab)
+  expect_five_ages_lists(tab)
+  tab.click("Close card")
+  enter(tab, "Turns", "110")
+  finish(tab)
+  expect listed(tab, "never_worth") == ["Alchemy −827.", "War Elephants −700.", "Railways −533."]
+  expect paying(tab) == 22
+}
+
+test "the all-clear shows only once weighing has found nothing" {
+  var design = mill_and_statue(7)
+  design.tree.set_cost(2, 1)
+  (design.goal, design.long_wait, design.turns) = (2, 50, 20)
+  tab = open_tab("/")
+  all_clear = css(".findings .success")
+  open_file(tab, design_file.write(design))
+  tab.click(the_switch)
+  expect not tab.is_visible(all_clear) and tab.is_visible("Still weighing, so there may be more.")
+  finish(tab, 2)
+  expect tab.is_visible(all_clear) and not tab.is_visible("Still weighing, so there may be more.")
+  enter(tab, "Turns", "6")
+  finish(tab, 2)
+  expect listed(tab, "never_worth") == ["Mill −2."] and not tab.is_visible(all_clear)
+  tab.click(the_switch)
+  expect tab.is_visible(all_clear)
 }

@@ -44,6 +44,15 @@ pub fn Weight.best(self) -> Int? {
   (@as_played + @early).filter_map(purchase => purchase?.worth).max()
 }
 
+// The cards that have a verdict. Those with no worth come first, and then the lowest. Ties keep
+// their order.
+pub fn ranked(weights: [Weight], verdict: Verdict) -> List<Weight> {
+  weights.filter(weight => weight.verdict() == verdict).sorted_by(weight => match weight.best() {
+    none => (0, 0)
+    some(best) => (1, best)
+  })
+}
+
 pub fn weigh(report: Report, id: Id) -> Weight {
   require report.design.tree.techs.has(id)
 

@@ -28,6 +28,15 @@ test "a card is needed as the goal, or for a gate" {
     == [[Lock { era: 1, missing: 2 }], [Lock { era: 1, missing: 1 }], []]
 }
 
+test "cards with no worth are listed first, and ties are in the board's order" {
+  var design = Design { ..mill_and_statue(6), goal: 2 }
+  design.tree.remove_tech(1)
+  for id, cost in [5, 500, 5, 900, 10] { design.tree.add_tech(10 + id, "Folly", 0, cost, 0) }
+  design.tree.reorder(12, 10)
+  expect ranked(weights(design), :never_worth).map(weight => (weight.tech.id, weight.best()))
+    == [(11, none), (13, none), (14, -10), (12, -5), (10, -5)]
+}
+
 fn modeled_purchases(design: Design, tech: Tech, twist: Twist) -> List<Purchase?> {
   Player.all.map(player => {
     (game, without) =
