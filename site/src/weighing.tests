@@ -1,7 +1,9 @@
+import random
 import test_tabs { BrowserTab, becomes_true, css, open_tab, role, wait }
-import ./helpers { card, enter, hold_over, open_board, open_file, start_from }
+import ./helpers { enter, hold_over, largest_board, open_board, open_file, start_from }
 import ./rules/design_file
-import ./rules/helpers as boards { mill_and_statue }
+import ./rules/helpers as boards { busy_tree, campaign, mill_and_statue }
+import ./words
 
 with test_tabs
 
@@ -160,4 +162,77 @@ test "the all-clear shows only once weighing has found nothing" {
   expect listed(tab, "never_worth") == ["Mill −2."] and not tab.is_visible(all_clear)
   tab.click(the_switch)
   expect tab.is_visible(all_clear)
+}
+
+type Step = edit_board | undo | open_another | flip | pause
+
+// The marks that the saved board should get, in its order.
+fn exact_marks(tab: BrowserTab) -> List<Text> {
+  design = design_file.parse(tab.stored(:unsent, "design") else panic("a board was opened"))
+  report = Report.of(design)
+  design.tree.cards().map(tech => {
+    weight = worth.weigh(report, tech.id)
+    "{weight.verdict().label} {weight.best().map(words.worth) else ""}".trim()
+  })
+}
+
+test "whatever two tabs do while they weigh, each mark on show is exact" {
+  set_time_limit(120s)
+  var dice = random.new(each(0..3))
+  tabs = [open_tab("/"), open_tab("/")]
+  open_file(tabs[0], design_file.write(campaign(busy_tree(0), 3, 20)))
+  for tab in tabs { tab.click(the_switch) }
+  for _ in 0..40 {
+    tab = tabs[dice.below(2)]
+    match Step.all[dice.below(Step.all.size)] {
+      :edit_board => enter(tab, "Turns", "{10 + dice.below(30)}")
+      :undo => tab.press_in("Play", "ctrl+z")
+      :open_another => {
+        open_file(tab, design_file.write(campaign(busy_tree(dice.below(99)), 3, 20)))
+        if tab.is_visible("Replace") { tab.click("Replace") }
+      }
+      :flip => tab.click(the_switch)
+      :pause => wait(10ms * dice.below(15))
+    }
+
+    exact = exact_marks(tab)
+    for either in tabs {
+      so_far = marks(either)
+      expect so_far == exact[..so_far.size]
+      if either.is_checked(the_switch) {
+        expect progress(either) == ["{so_far.size} of 10 weighed"]
+      } else {
+        expect shows_no_verdicts(either) and progress(either).is_empty()
+      }
+    }
+  }
+
+  wait(1s)
+  expect tabs.all(tab => not tab.is_checked(the_switch) or marks(tab) == exact_marks(tab))
+}
+
+test "the largest board can be edited and switched off while it's being weighed" {
+  set_time_limit(10m)
+  tab = open_board()
+  open_file(tab, largest_board())
+  tab.click(the_switch)
+  wait(100ms)
+  expect 0 < marks(tab).size < 200
+  tab.click(the_switch)
+  wait(100ms)
+  expect shows_no_verdicts(tab) and progress(tab).is_empty()
+
+  tab.click(the_switch)
+  tab.click("Edit Tech 1")
+  wait(100ms)
+  expect 0 < marks(tab).size < 200
+  enter(tab, "Cost", "80")
+  expect tab.texts(css("[data-name='Tech 1'] .cost")) == ["80 pts"] and shows_no_verdicts(tab)
+  finish(tab, 200)
+  verdicts = css(".mark, {both_lists}")
+  edited = tab.texts(verdicts)
+  tab.reload()
+  expect not tab.is_checked(the_switch)
+  weigh_all(tab, 200)
+  expect tab.texts(verdicts) == edited
 }
