@@ -13,7 +13,7 @@ h1 :global(svg) { color: var(--primary-text) }
 
 /* The count hangs under the switch, so that nothing moves as it comes and grows. */
 .weighing { position: relative; display: flex; flex: none; align-items: center; gap: 0.75rem; margin-inline-start: auto; white-space: nowrap }
-.weighed { position: absolute; inset: 100% 0 auto auto; color: var(--muted-foreground); font-size: 0.6875rem; font-variant-numeric: tabular-nums; line-height: 1 }
+.weighed { position: absolute; inset: calc(100% - 0.25rem) 0 auto auto; color: var(--muted-foreground); font-size: 0.6875rem; font-variant-numeric: tabular-nums; line-height: 1 }
 
 header > :global(input.heading) { max-width: 22rem; color: var(--primary-text); font-style: italic; font-weight: 400 }
 
