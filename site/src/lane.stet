@@ -31,13 +31,14 @@ pub view Lane(run: Run, on.open_ledger) {
           style.width="{percent(wait.turns(), @turns)}%"
         ></span>
       }
-      for made in run.game.found key made.tech.id {
+      for at, made in run.game.found key made.tech.id {
         <span
           class="dot"
           role="presentation"
           class.lit={selection.in_focus == made.tech.id}
           data-tip="{made.tech.name}, turn {made.turn}"
           style.left="{percent(made.turn, @turns)}%"
+          style.--room={percent(pace.room_around(run.game, at), @turns)}
           on.click={selection.select(made.tech.id)}
           on.pointerenter={selection.point_at(made.tech.id)}
           on.pointerleave={selection.point_at(none)}
@@ -67,7 +68,7 @@ view EraSpan(run: Run, span: Span) {
     if outcome.comparison?.of_era(run.player, span.era) is some(shift) and shift != :same {
       <mark>{words.sign(shift)}</mark>
     }
-    if @is_skipped { <s>{@name}</s> } else { {@name} }
+    <span class="name">if @is_skipped { <s>{@name}</s> } else { {@name} }</span>
   </span>
 }
 

@@ -1,5 +1,5 @@
 import test_tabs { BrowserTab, css, open_tab, role, wait }
-import ./helpers { card, column, enter, open_board, turns_on }
+import ./helpers { card, column, enter, largest_board, open_board, open_file, turns_on }
 
 with test_tabs
 
@@ -120,4 +120,42 @@ test "the timeline folds and unfolds by the keys" {
   expect tab.attribute(role(:button, "Unfold the timeline"), "aria-expanded") == "false"
   tab.press("space")
   expect tab.count(css(".lane")) == 4
+}
+
+test "crowded discoveries are drawn thin enough to stay apart" {
+  set_time_limit(120s)
+  tab = open_board()
+  expect tab.bounding_boxes(in_lane("thrifty", ".dot")).all(dot => dot.width.round() == 10.0)
+  open_file(tab, largest_board())
+  wait(1s)
+  for player in ["thrifty", "rusher", "investor", "beeliner"] {
+    dots = tab.bounding_boxes(in_lane(player, ".dot"))
+    expect dots.size > 50 and dots.all(dot => dot.width > 0.99)
+    for i in 1..dots.size { expect dots[i - 1].x + dots[i - 1].width < dots[i].x }
+  }
+}
+
+test "an era's opening turn shows whole or not at all" {
+  set_time_limit(120s)
+  tab = open_board()
+  open_file(tab, largest_board())
+
+  // The first eras then last only 11 turns each.
+  enter(tab, "Base income", "200")
+  var whole = 0, hidden = 0
+  for width in [1440, 1000, 360] {
+    tab.resize(width, 900)
+    wait(1s)
+    bands = tab.bounding_boxes(css(".span:has(b)"))
+    for i, turn in tab.bounding_boxes(css(".span b")) {
+      if turn.overlaps(bands[i]) {
+        expect turn.x + turn.width <= bands[i].x + bands[i].width
+        whole += 1
+      } else {
+        hidden += 1
+      }
+    }
+  }
+
+  expect whole > 0 and hidden > 0
 }

@@ -53,6 +53,14 @@ pub fn standing(game: Game, turn: Int) -> Standing {
   }
 }
 
+// The turns from a discovery to the nearest other one, or the whole campaign if there's no other.
+pub fn room_around(game: Game, at: Size) -> Int {
+  require at < game.found.size
+
+  neighbors = [at - 1, at + 1].filter_map(other => game.found.get(other)?.turn)
+  neighbors.map(turn => (turn - game.found[at].turn).abs()).min() else game.turns.size
+}
+
 // Round turn numbers to label an axis with, about ten at most.
 pub fn ticks(turns: Int) -> List<Int> {
   step = [1, 2, 5, 10, 20, 25].first_where(size => size * 10 >= turns) else 50

@@ -17,4 +17,9 @@ test "a standing counts only what has happened by its turn" {
     == Standing { discoveries: 1, income: 4, points: 6, saving_for: game.tree.techs[4] }
 }
 
+test "a discovery has room as far as its nearer neighbor" {
+  expect [0, 1, 2, 3].map(at => room_around(thrifty(25), at)) == [4, 4, 5, 7]
+  expect room_around(thrifty(6), 0) == 6
+}
+
 expect ticks(1) == [0, 1] and ticks(45).last() == 45 and ticks(500).size == 11
