@@ -29,6 +29,23 @@ pub view Help() {
           "They're the turns on which Thrifty, Rusher, Investor and Beeliner got the card. An hourglass marks a long wait, and a tag under a turn says how far your last change moved it."
         </li>
         <li>
+          <b>"Worth. "</b>
+          "Each player has three games for a card: as played, without it and all that need it, and taken early, by heading for it once its era opens. In a game that gets the card, its worth is all the income collected, less what that player collects without it, less its cost. A weighed card shows the best of the eight."
+        </li>
+        <li>
+          <b>"Verdicts. "</b>
+          "A card gets the first that fits. "
+          <i>"Out of reach: "</i>"no player opens its era. "
+          <i>"Pays: "</i>"some worth as played is 0 or more. "
+          <i>"Pays if taken early: "</i>"some worth taken early is. "
+          <i>"Needed: "</i>"without it the Beeliner's goal is gone, or an era is newly locked. "
+          <i>"Never worth taking: "</i>"any other card, even one that no game gets."
+        </li>
+        <li>
+          <b>"What weighing leaves out. "</b>
+          "Only research points count, and only these games are tried. Cards are weighed one at a time, so deleting two may lock an era."
+        </li>
+        <li>
           <b>"Ties. "</b>
           "Nothing is random. Between two equal cards, a player takes the one in the earlier era, and then the higher one."
         </li>

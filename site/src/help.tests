@@ -1,0 +1,11 @@
+import test_tabs { open_tab, role }
+import ./rules/worth { Verdict }
+
+test "Help explains worth and each verdict, and what weighing leaves out" with test_tabs {
+  tab = open_tab("/")
+  tab.click("How it works")
+  expect Verdict.all.all(verdict => tab.has_text(role(:dialog), "{verdict.label}:"))
+  for words in ["its worth is", "Only research points", "only these games", "deleting two"] {
+    expect tab.has_text(role(:dialog), words)
+  }
+}
