@@ -1,5 +1,5 @@
 .fates { display: grid; gap: 0.25rem; grid-template-columns: minmax(0, 1fr) }
-h3 { margin: 0.375rem 0 0; font: inherit; font-weight: 500 }
+h3 { margin: 0; font: inherit; font-weight: 500 }
 p { margin: 0 }
 
 .ruling { display: flex; align-items: center; gap: 0.4375rem; color: var(--verdict); font-weight: 700 }

@@ -26,6 +26,11 @@ pub view Fates(id: Id) {
     <p class="ruling" data-verdict={weight.verdict().name}>
       <Icon name={icon_for(weight.verdict())}/>{weight.verdict().label}
     </p>
+    <h3>"Who gets it, and what it's worth"</h3>
+    if outcome.report.why_unchosen(id) is some(reason) {
+      <p class="reason">"Nobody, as played. {words.reason(reason)}"</p>
+    }
+    <Games weight={weight}/>
     if outcome.goal == id {
       <p class="need">"It's the Beeliner's goal."</p>
     } else if weight.is_on_way_to_goal {
@@ -36,11 +41,6 @@ pub view Fates(id: Id) {
         "Without it, {@tree.eras[lock.era].name} would have {words.discoveries(lock.missing)} missing."
       </p>
     }
-    <h3>"Who gets it, and what it's worth"</h3>
-    if outcome.report.why_unchosen(id) is some(reason) {
-      <p class="reason">"Nobody, as played. {words.reason(reason)}"</p>
-    }
-    <Games weight={weight}/>
   </div>
 }
 

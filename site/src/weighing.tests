@@ -3,6 +3,7 @@ import test_tabs { BrowserTab, becomes_true, css, open_tab, role, wait }
 import ./helpers { enter, hold_over, largest_board, open_board, open_file, start_from }
 import ./rules/design_file
 import ./rules/helpers as boards { busy_tree, campaign, mill_and_statue }
+import ./rules/tree { Tree }
 import ./words
 
 with test_tabs
@@ -235,4 +236,25 @@ test "the largest board can be edited and switched off while it's being weighed"
   expect not tab.is_checked(the_switch)
   weigh_all(tab, 200)
   expect tab.texts(verdicts) == edited
+}
+
+test "a worth of nine digits shows whole, on its card and in the panel" {
+  set_time_limit(120s)
+  var tree = Tree("Only")
+  for id in 0..200 {
+    tree.add_tech(id, "Tech {id}", 0, 1, 9999)
+    if id > 0 { tree.link(id, 0) }
+  }
+
+  tab = open_tab("/")
+  open_file(tab, design_file.write(campaign(tree, 9999, 500)))
+  for _ in 0..5 { tab.click("Add an era") }
+  tab.click("Edit Tech 0")
+  tab.click(the_switch)
+  wait(50ms)
+
+  // The bonuses are paid for 499 turns, 498 and so on down to 300, which is 79,900 in all.
+  expect mark(tab, "Tech 0") == "Pays +798,920,099"
+  expect tab.texts(css(".fates .worth")) == List.filled(8, "+798,920,099")
+  expect not tab.overflows_horizontally(css(".mark, .fates td, #panel"))
 }
