@@ -68,7 +68,9 @@ view EraSpan(run: Run, span: Span) {
     if outcome.comparison?.of_era(run.player, span.era) is some(shift) and shift != :same {
       <mark>{words.sign(shift)}</mark>
     }
-    <span class="name">if @is_skipped { <s>{@name}</s> } else { {@name} }</span>
+    <span class="name">
+      if @is_skipped { <s>{@name}</s> } else { {@name} }
+    </span>
   </span>
 }
 

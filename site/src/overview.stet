@@ -48,13 +48,13 @@ pub view Findings() {
 }
 
 table icon_for(kind: Kind) -> icons.Drawing {
-  :locked    => icons.lock
-  :late      => icons.flag
-  :skipped   => icons.fast_forward
-  :long_wait => icons.hourglass
-  :unchosen  => icons.ban
+  :locked      => icons.lock
+  :late        => icons.flag
+  :skipped     => icons.fast_forward
+  :long_wait   => icons.hourglass
+  :unchosen    => icons.ban
   :never_worth => fates.icon_for(:never_worth)
-  :pays_early => fates.icon_for(:pays_early)
+  :pays_early  => fates.icon_for(:pays_early)
 }
 
 view Group(kind: Kind, found: List<Finding>) {

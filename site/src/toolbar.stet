@@ -17,10 +17,17 @@ pub view Toolbar() {
     />
     <div class="weighing">
       <label>
-        <input type="checkbox" role="switch" checked={weighing.is_on} on.change={weighing.switch(checked)}/>
+        <input
+          type="checkbox"
+          role="switch"
+          checked={weighing.is_on}
+          on.change={weighing.switch(checked)}
+        />
         "Weigh the cards"
       </label>
-      if weighing.is_on { <small class="weighed">"{weighing.done} of {weighing.total} weighed"</small> }
+      if weighing.is_on {
+        <small class="weighed">"{weighing.done} of {weighing.total} weighed"</small>
+      }
     </div>
     <div class="tools">
       <button class="ghost" aria-label="Add an era" on.click={add_era()}>
