@@ -47,3 +47,15 @@ pub proof fn a_new_card_counts_once(before: Tree, after: Tree, card: Tech, era: 
   require after.techs.values() == before.techs.values() + [card] and card.era == 0
   claim missing(after, era) == max(missing(before, era) - 1, 0)
 }
+
+// A board that has all of another's cards, in the same eras, has at least as many before a gate.
+pub proof fn more_cards_count_for_more(fewer: Tree, more: Tree, gate: Int) {
+  require every id, tech in fewer.techs { more.techs.get(id)?.era == tech.era }
+  claim cards_before(fewer, gate) <= cards_before(more, gate)
+
+  pigeonhole(
+    fewer.techs.values().filter(tech => tech.era < gate),
+    tech => tech.id,
+    more.techs.values().filter(tech => tech.era < gate).map(tech => tech.id),
+  )
+}

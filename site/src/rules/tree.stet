@@ -175,9 +175,18 @@ pub fn Tree.remove_tech(edit self, id: Id) {
 // What's left when a technology is gone, along with all that need it, directly or not.
 pub fn Tree.without(self, id: Id) -> Tree {
   claim result.is_left_of(self, id)
+  claim every other, _ in @techs { result.techs.has(other) == not @lineage(other).has(id) }
 
   var techs = copy @techs
   techs.retain((other, _) => not @lineage(other).has(id))
+  prove every other, _ in @techs { techs.has(other) == not @lineage(other).has(id) }
+  prove every other, tech in @techs {
+    techs.has(other) == (other != id and every need in tech.needs { techs.has(need) })
+  } by {
+    lineage_unfolds(self, other, id)
+    prove every need in tech.needs { techs.has(need) == not @lineage(need).has(id) }
+  }
+
   Tree { eras: @eras, order: @order.filter(other => techs.has(other)), techs }
 }
 

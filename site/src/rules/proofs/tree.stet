@@ -30,3 +30,50 @@ proof fn trace_back(techs: Map<Id, Tech>, lineage: [Id], at: Int, trail: Group, 
     trace_back(techs, lineage, earlier, Group { ids: trail.ids + [lineage[earlier]] }, id)
   }
 }
+
+// A card's lineage is the card itself, and the lineages of its prerequisites.
+proof fn lineage_unfolds(tree: Tree, card: Id, id: Id) {
+  require tree.techs.has(card)
+  claim tree.lineage(card).has(id)
+    == (card == id or any need in tree.techs[card].needs { tree.lineage(need).has(id) })
+
+  prove every need in tree.techs[card].needs {
+    if tree.lineage(need).has(id) { tree.lineage(card).has(id) }
+  } by {
+    if tree.lineage(need).find(id) is some(at) {
+      stays_within(tree.techs, tree.lineage(need), at, tree.lineage(card))
+    }
+  }
+
+  if tree.lineage(card).find(id) is some(at) and at > 0 {
+    comes_through_a_need(tree, tree.lineage(card), at)
+  }
+}
+
+// Prerequisites never lead out of a group that has all of its own.
+proof fn stays_within(techs: Map<Id, Tech>, lineage: [Id], at: Int, group: [Id]) {
+  require 0 <= at < lineage.size and is_traced(techs, lineage) and group.has(lineage[0])
+  require every member in group {
+    techs.has(member) and techs[member].needs.all(need => group.has(need))
+  }
+
+  claim group.has(lineage[at])
+  decreases at
+
+  if lineage[..at].find_where(other => techs.has(other) and techs[other].needs.has(lineage[at]))
+      is some(earlier) {
+    stays_within(techs, lineage, earlier, group)
+  }
+}
+
+proof fn comes_through_a_need(tree: Tree, lineage: [Id], at: Int) {
+  require 0 < at < lineage.size and is_traced(tree.techs, lineage) and tree.techs.has(lineage[0])
+  claim any need in tree.techs[lineage[0]].needs { tree.lineage(need).has(lineage[at]) }
+  decreases at
+
+  if lineage[..at].find_where(
+    other => tree.techs.has(other) and tree.techs[other].needs.has(lineage[at])
+  ) is some(earlier) and earlier > 0 {
+    comes_through_a_need(tree, lineage, earlier)
+  }
+}
