@@ -176,6 +176,8 @@ pub proof fn deleting_is_safe(report: Report, id: Id, after: Tree) {
   }
 
   (weight, rest) = (weigh(report, id), report.design.tree.without(id))
+
+  // The card would otherwise be needed, so `rest` is safe, and `after` has at least its cards.
   prove not weight.is_on_way_to_goal and weight.locks.is_empty()
   prove every other, tech in rest.techs { after.techs.get(other)?.era == tech.era }
   prove every gate in 0..after.eras.size {

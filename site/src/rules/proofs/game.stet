@@ -90,6 +90,7 @@ proof fn buying_keeps_pace(before: Game, after: Game, id: Id) {
     )
   }
 
+  // What has left the player's hand is now counted in its cards.
   prove after.cost_so_far() == before.cost_so_far() + before.tree.techs[id].cost
 }
 
