@@ -14,6 +14,7 @@ pub type Edit =
   | add_era
   | rename_era(era: Size, name: Name)
   | set_gate(era: Size, opens_at: Gate)
+  | move_era(from: Size, to: Size)
   | remove_era(era: Size)
   | set_title(Name)
   | set_income(Income)
@@ -73,6 +74,7 @@ pub fn apply(take design: Design, change: Edit) -> Design {
     :add_era => design.tree.add_era(next_era(design.tree))
     :rename_era(era, name) => design.tree.rename_era(era, name)
     :set_gate(era, opens_at) => design.tree.set_gate(era, opens_at)
+    :move_era(from, to) => design.tree.swap_eras(from, to)
     :remove_era(era) => design.tree.remove_era(era)
     :set_title(title) => design.title = title
     :set_income(income) => design.income = income
@@ -107,6 +109,8 @@ spec fn is_edited(was: Tech, now: Tech, change: Edit) -> Bool {
     :set_needs(id, needs) if id == was.id => now == Tech { ..was, needs: now.needs }
       and every need: Id { now.needs.has(need) == needs.has(need) }
     :remove_tech(id) => now == Tech { ..was, needs: was.needs.filter(need => need != id) }
+    :move_era(from, to) if was.era == from => now == Tech { ..was, era: to }
+    :move_era(from, to) if was.era == to => now == Tech { ..was, era: from }
     :remove_era(era) => now == Tech { ..was, era: now.era }
       and now.era == if was.era < era { was.era } else { max(was.era - 1, 0) }
     else => now == was
@@ -140,6 +144,8 @@ spec fn has_edited_names(was: Design, now: Design, change: Edit) -> Bool {
         :remove_era(removed) if removed == at => true
         :remove_era(removed) if removed < at => now.tree.eras[at - 1].name == era.name
         :rename_era(renamed, name) if renamed == at => now.tree.eras[at].name == name
+        :move_era(from, to) if from == at => now.tree.eras[to].name == era.name
+        :move_era(from, to) if to == at => now.tree.eras[from].name == era.name
         else => now.tree.eras[at].name == era.name
       }
     }

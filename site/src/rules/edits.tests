@@ -19,6 +19,12 @@ test "a removed goal doesn't pass to the next card that takes its id" {
   expect changed.goal_card()?.name == "Bronze"
 }
 
+test "a starred card stays the goal when its era moves, and otherwise the new order gives one" {
+  unlinked = apply(start(), :set_needs(3, []))
+  expect apply(unlinked, :move_era(2, 1)).goal_card()?.name == "Kilns"
+  expect apply(apply(unlinked, :set_goal(3)), :move_era(2, 1)).goal_card()?.name == "Bronze"
+}
+
 test "whatever a designer does can be saved and read back" (changes: List<Edit>) {
   var design = start()
   for change in changes {

@@ -26,6 +26,7 @@ pub type Refusal =
   | only_era
   | later_era(tech: Text, need: Text)
   | circular(tech: Text, need: Text)
+  | linked_eras(era: Text, earlier: Text, tech: Text, need: Text)
 
 pub fn Refusal.message(self) -> Text {
   match self {
@@ -37,6 +38,8 @@ pub fn Refusal.message(self) -> Text {
     :only_era => "A board needs at least one era."
     :later_era(tech, need) => "{tech} can't need {need}, which is in a later era."
     :circular(tech, need) => "{tech} can't need {need}, since it would end up needing itself."
+    :linked_eras(era, earlier, tech, need) =>
+      "{era} can't come before {earlier}, since {tech} needs {need}."
   }
 }
 
@@ -444,6 +447,25 @@ pub fn Tree.rename_era(edit self, era: Size, name: Name) {
 pub fn Tree.set_gate(edit self, era: Size, opens_at: Gate) {
   if era == 0 or era >= @eras.size { fail Refusal.no_such_era }
   @eras[era].opens_at = opens_at
+}
+
+// Where the era in this place is once two have been swapped, and also where it was before.
+pub fn swapped_place(place: Size, one: Size, other: Size) -> Size {
+  if place == one { other } else if place == other { one } else { place }
+}
+
+// Two eras change places, each with its name and its cards. The gates stay with the columns.
+pub fn Tree.swap_eras(edit self, one: Size, other: Size) {
+  if one >= @eras.size or other >= @eras.size { fail Refusal.no_such_era }
+  var techs = copy @techs
+  for _, edit tech in techs { tech.era = swapped_place(tech.era, one, other) }
+  if misplaced(techs) is some((dependent, need)) {
+    (late, early) = (@techs[dependent], @techs[need])
+    fail Refusal.linked_eras(@eras[late.era].name, @eras[early.era].name, late.name, early.name)
+  }
+
+  @techs = techs
+  (@eras[one].name, @eras[other].name) = (@eras[other].name, @eras[one].name)
 }
 
 // The era's cards join the one before it, or the one after if it's the first.

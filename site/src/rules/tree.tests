@@ -1,4 +1,4 @@
-import ./helpers { Few, Several, Sketch, chain, three_eras }
+import ./helpers { Few, Several, Sketch, busy_tree, chain, three_eras }
 
 test "a lineage follows prerequisites all the way back" {
   expect chain().lineage(3) == [3, 2, 1]
@@ -105,6 +105,41 @@ test "when two eras merge, the earlier one's cards stay on top, each in its orde
   expected[upper] = "{expected[upper]} {lower}".trim()
   tree.remove_era(era)
   expect names(tree) == expected
+}
+
+test "swapped eras take their names and cards, and leave their gates" {
+  var tree = three_eras()
+  tree.unlink(2, 1)
+  tree.reorder(4, 1)
+  tree.swap_eras(1, 0)
+  expect names(tree) == ["Kilns", "Song Fire", "Bronze"]
+  expect tree.eras.map(era => "{era.name} {era.opens_at}") == ["Clay 0", "Stone 1", "Metal 3"]
+  expect tree.swap_eras(2, 3) fails :no_such_era
+}
+
+test "an era can't pass one that holds a prerequisite of its cards, from either side" {
+  var tree = three_eras()
+  expect tree.swap_eras(1, 2) fails :linked_eras("Metal", "Clay", "Bronze", "Kilns")
+  expect tree.swap_eras(2, 1) fails :linked_eras("Metal", "Clay", "Bronze", "Kilns")
+  expect names(tree) == names(three_eras()) and tree.eras == three_eras().eras
+}
+
+test "neighbors swap once no link joins them, and each column keeps its order" (seed: Int) {
+  for era in 1..4 {
+    var tree = busy_tree(seed)
+    for tech in tree.columns()[era] {
+      for need in tech.needs {
+        if tree.techs[need].era != era - 1 { continue }
+        expect tree.swap_eras(era, era - 1) fails :linked_eras(_, _, _, _)
+        tree.unlink(tech.id, need)
+      }
+    }
+
+    var expected = names(tree)
+    expected.swap(era, era - 1)
+    tree.swap_eras(era, era - 1)
+    expect names(tree) == expected
+  }
 }
 
 test "there's a limit to the eras" {
