@@ -26,6 +26,11 @@ pub view Impact() {
 }
 
 fn cause(change: Comparison, is_preview: Bool) -> Text {
+  if change.era_move() is some((from, to)) {
+    name = change.after.design.tree.eras[to].name
+    return "{name} moved {if to < from { "earlier" } else { "later" }}"
+  }
+
   moved = change.moved()
   first = moved.first()
     else return if is_preview { "If it's dropped here" } else { "After that change" }

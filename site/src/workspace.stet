@@ -29,8 +29,8 @@ live store = storage.slot(
 // No step is forgotten, since one may hold the only copy of a board that was replaced.
 var history = undo.History<DesignFile>.new(max_steps: Size.largest())
 
-// The report from before the last edit, for showing what that edit did.
-pub var previous: Report? = none
+// The last edit and the report from before it, for showing what that edit did.
+pub var previous: (Edit, Report)? = none
 
 pub live design = saved.design_in(@store.value)
 pub live report = Report.of(@design)
@@ -65,7 +65,7 @@ pub fn make(change: Edit) -> ignorable Bool {
   }
 
   if after != before {
-    @previous = old_report
+    @previous = (change, old_report)
     @history.record(before)
   }
 

@@ -1,5 +1,4 @@
-import ./edits { Edit }
-import ./helpers { Few, Several, busy_tree, campaign, three_eras }
+import ./helpers { Few, Several, busy_tree, campaign, land_sea_and_sky, three_eras }
 
 // At 3 points a turn, Thrifty finds Fire on turn 4, Song on 8, Kilns on 13 and Bronze on 20.
 fn after(change: Edit) -> Comparison {
@@ -28,6 +27,16 @@ test "a deleted card's discoveries are lost, and a new card's are gained" {
 test "the cards that came along count as moved, but those of a removed era don't" {
   expect after(:move(3, 0, none)).moved().map(tech => tech.name) == ["Kilns", "Bronze"]
   expect after(:remove_era(1)).moved().is_empty()
+}
+
+test "a moved era is compared with itself, and its cards haven't changed era" {
+  (design, change) = (land_sea_and_sky(), Edit.move_era(1, 2))
+  (before, after) = (Report.of(design), Report.of(edits.apply(design, change)))
+  comparison = Comparison { before, after, change }
+
+  // Sea opened on turn 5 and Sky on 8. Now Sky opens on 5 and Sea on 10.
+  expect [0, 1, 2].map(era => comparison.of_era(:thrifty, era)) == [:same, :sooner(3), :later(5)]
+  expect comparison.moved().is_empty() and comparison.tally() == Tally { sooner: 4, later: 4 }
 }
 
 test "undoing an edit would shift every discovery back" (seed: Int, id: Several, era: Few) {

@@ -88,6 +88,21 @@ pub const pair = """
 // The same with one more field on its board, such as `"goal": 3`.
 pub fn pair_and(field: Str) -> Text { pair.replace(`"income"`, field + `, "income"`) }
 
+// Sails and Kites both need a card of Land, and nothing links Sea and Sky.
+pub fn land_sea_and_sky() -> Design {
+  var tree = Tree("Land")
+  tree.add_era(Era { name: "Sea", opens_at: 2 })
+  tree.add_era(Era { name: "Sky", opens_at: 3 })
+  tree.add_tech(1, "Farms", 0, 10, 1)
+  tree.add_tech(2, "Roads", 0, 15, 0)
+  tree.add_tech(3, "Sails", 1, 20, 4)
+  tree.add_tech(4, "Kites", 2, 30, 0)
+  tree.link(2, 1)
+  tree.link(3, 1)
+  tree.link(4, 2)
+  campaign(tree, 5, 20)
+}
+
 // A Mill just pays for itself in 7 turns. Nobody can afford the Statue, which is the goal.
 pub fn mill_and_statue(turns: Int) -> Design {
   var tree = Tree("Only")
