@@ -1,7 +1,10 @@
-header { box-sizing: border-box; height: var(--header-height); padding-top: 0.4375rem }
+header { box-sizing: border-box; height: var(--header-height); padding-top: 0.4375rem; scroll-margin-inline: 1.5rem }
 
-.title { display: flex; align-items: center; height: 1.875rem; margin-inline: -0.4375rem }
+.title { display: flex; align-items: center; height: 1.875rem; margin-inline: -0.4375rem -0.875rem }
 .title :global(input) { height: 1.875rem; min-height: 0; padding-block: 0 }
+
+/* The buttons are narrow, to leave room for the name. */
+.title button { flex: none; width: 1.5rem; min-width: 0; padding-inline: 0 }
 
 @media (hover: hover) {
   header:not(:hover, :focus-within) .remove { opacity: 0 }

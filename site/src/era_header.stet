@@ -1,14 +1,24 @@
 // The top of an era's column: its name, its gate, and what went wrong there.
 import icons { Icon }
 import widgets/toasts
+import ./entries
 import ./name_field { NameField }
+import ./outcome
 import ./rules/report { EraReport }
 import ./rules/tree { Era }
 import ./words
 import ./workspace
 
+table Direction | step: Int | label: Str     | icon: icons.Drawing {
+  earlier       | -1        | "Move earlier" | icons.arrow_left
+  later         | 1         | "Move later"   | icons.arrow_right
+}
+
 pub view EraHeader(index: Size, era: Era, report: EraReport) {
-  <header>
+  // Scrolling can bring a moved era's arrow back under the finger, and quick taps on it are meant.
+  live was_just_moved = outcome.comparison?.era_move() is some((_, to)) and to == index
+
+  <header id="heading-{index}">
     <div class="title">
       <NameField
         id="era-{index}"
@@ -17,6 +27,19 @@ pub view EraHeader(index: Size, era: Era, report: EraReport) {
         current={era.name}
         on.rename={workspace.make(:rename_era(index, value))}
       />
+      for direction in Direction.all {
+        <button
+          id="move-{index}-{direction.name}"
+          class="ghost icon small"
+          aria-label="{direction.label}: {era.name}"
+          data-tip={direction.label}
+          data-allow-double-press={if @was_just_moved { some("") } else { none }}
+          disabled={neighbor(index, direction) is none}
+          on.click={move(index, direction)}
+        >
+          <Icon name={direction.icon}/>
+        </button>
+      }
       if workspace.design.tree.eras.size > 1 {
         <button
           class="ghost icon small remove"
@@ -46,6 +69,28 @@ pub view EraHeader(index: Size, era: Era, report: EraReport) {
     }
     <Trouble report={report}/>
   </header>
+}
+
+fn neighbor(index: Size, direction: Direction) -> Size? {
+  place = index + direction.step
+  if 0 <= place < workspace.design.tree.eras.size { place } else { none }
+}
+
+action move(index: Size, direction: Direction) {
+  skip if running
+
+  // Some browsers leave the focus in a field when a button is pressed. What's typed there has to be
+  // entered while its era is still in this column.
+  entries.finish()
+  await next_draw()
+  to = neighbor(index, direction) else return
+  if not workspace.make(:move_era(index, to)) { return }
+
+  // At either end of the board, just one of the era's arrows can take the focus.
+  back = if direction == :earlier { Direction.later } else { Direction.earlier }
+  arrow = if neighbor(to, direction) is none { back } else { direction }
+  Window.focus("move-{to}-{arrow.name}")
+  Window.scroll_into_view("heading-{to}")
 }
 
 fn remove(index: Size) {

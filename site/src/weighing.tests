@@ -258,3 +258,18 @@ test "a worth of nine digits shows whole, on its card and in the panel" {
   expect tab.texts(css(".fates .worth")) == List.filled(8, "+798,920,099")
   expect not tab.overflows_horizontally(css(".mark, .fates td, #panel"))
 }
+
+test "an open card stays open when its era is moved, and the verdicts follow" {
+  tab = open_tab("/")
+  open_file(tab, design_file.write(boards.land_sea_and_sky()))
+  weigh_all(tab, 4)
+  tab.click("Edit Sails")
+  expect mark(tab, "Sails") == "Pays +28" and mark(tab, "Kites") == "Needed −30"
+  tab.click("Move later: Sea")
+  finish(tab, 4)
+  expect tab.value("Name") == "Sails" and tab.value("Era") == "2"
+  expect tab.texts(css(".inspector select option")) == ["Land", "Sky", "Sea"]
+  expect mark(tab, "Sails") == "Pays +8" and mark(tab, "Kites") == "Needed −2"
+  tab.click("Edit Kites")
+  expect tab.texts(css(".need")) == ["Without it, Sea would have 1 discovery missing."]
+}
