@@ -29,7 +29,11 @@ pub live goal = @report.design.goal_card()?.id
 pub live comparison: Comparison? = if @trial is some(after) {
   Comparison { before: workspace.report, after }
 } else {
-  workspace.previous.map(((change, before)) => Comparison { before, after: workspace.report, change })
+  workspace.previous.map(((change, before)) => Comparison {
+    before,
+    after: workspace.report,
+    change,
+  })
 }
 
 // The era that dropping the held card would take this other one to, if it would move it.
