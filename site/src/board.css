@@ -4,7 +4,7 @@
 .board {
   --card-height: 4.5rem;
   --card-gap: 0.5rem;
-  --header-height: 5.625rem;
+  --header-height: 6.125rem;
   position: relative;
   display: grid;
   grid-auto-columns: minmax(13.75rem, 1fr);

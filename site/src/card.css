@@ -71,6 +71,8 @@
   white-space: nowrap;
 }
 
+/* This one is outlined, since a yellow fill would look like a skipped era's label above it. */
+.mark[data-verdict=pays_early] { background: var(--card); box-shadow: 0 0 0 1px var(--verdict) }
 .mark[data-verdict=never_worth] { background: var(--verdict); color: var(--card) }
 .mark span { overflow: hidden; text-overflow: ellipsis }
 .mark :global(svg) { flex: none; width: 0.625rem; height: 0.625rem; stroke-width: 2.5 }

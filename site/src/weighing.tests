@@ -99,6 +99,15 @@ test "the switch and its count keep clear of the other tools" {
   }
 }
 
+test "a top card's tab stands apart from its era's label" {
+  set_time_limit(120s)
+  tab = open_board()
+  weigh_all(tab)
+  (label, verdict) = (css("[aria-label=Renaissance] .trouble"), css("[data-name=Astronomy] .mark"))
+  above = tab.bounding_box(label)
+  expect tab.bounding_box(verdict).y - (above.y + above.height) >= 6.0
+}
+
 fn expect_five_ages_lists(tab: BrowserTab) {
   expect listed(tab, "never_worth") == [
     "War Elephants Nobody gets it in time, even by heading for it.",
