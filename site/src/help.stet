@@ -25,6 +25,10 @@ pub view Help() {
           "A card is never in an earlier era than its prerequisites, so whatever is in the way comes along. To move one by the keys, press Space on its handle, and then the arrows."
         </li>
         <li>
+          <b>"Moving an era. "</b>
+          "The arrows in its heading, Move earlier and Move later, swap it with its neighbor. It takes its name and its cards, and the numbers of discoveries stay with the columns. Two eras can't be swapped while a card in one needs a card in the other."
+        </li>
+        <li>
           <b>"The numbers. "</b>
           "They're the turns on which Thrifty, Rusher, Investor and Beeliner got the card. An hourglass marks a long wait, and a tag under a turn says how far your last change moved it."
         </li>

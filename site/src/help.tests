@@ -9,3 +9,11 @@ test "Help explains worth and each verdict, and what weighing leaves out" with t
     expect tab.has_text(role(:dialog), words)
   }
 }
+
+test "Help explains the arrows that move an era" with test_tabs {
+  tab = open_tab("/")
+  tab.click("How it works")
+  for words in ["Move earlier and Move later", "stay with the columns", "can't be swapped"] {
+    expect tab.has_text(role(:dialog), words)
+  }
+}
