@@ -52,6 +52,23 @@ test "the largest board can be opened, edited, dragged and played" {
   expect turns_on(tab, "Tech 1").starts_with("1 ") and turns_on(tab, "Tech 2").starts_with("· ")
 }
 
+test "an era is moved on the largest board, and one Undo puts it back" {
+  set_time_limit(120s)
+  var design = design_file.parse(largest_board())
+  for tech in design.tree.columns()[11] {
+    for need in tech.needs { design.tree.unlink(tech.id, need) }
+  }
+
+  tab = open_board()
+  open_file(tab, design_file.write(design))
+  (saved, cards) = (tab.stored(:unsent, "design"), column(tab, "Era 12"))
+  tab.click("Move earlier: Era 12")
+  expect tab.value("Name of era 11") == "Era 12" and column(tab, "Era 12") == cards
+  expect tab.count(css(".tech")) == 200
+  tab.click("Undo")
+  expect tab.stored(:unsent, "design") == saved
+}
+
 test "a control's tooltip is on the control itself, where the focus can open it" {
   tab = open_tab("/")
   wrapped = css("[data-tip] :is(input, select, button)")
