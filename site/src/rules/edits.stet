@@ -30,6 +30,11 @@ pub fn apply(take design: Design, change: Edit) -> Design {
 
   claim if succeeds and change is :move(id, era, _) { is_move(old design, result, id, era) }
 
+  // An era is kept from passing its neighbor only by a prerequisite.
+  claim if change is :move_era(from, to) and (from - to).abs() == 1 {
+    succeeds == (old design).tree.can_swap_with_next(min(from, to))
+  }
+
   // An edit does to each card just what it says, and only deleting a card loses one.
   claim if succeeds {
     every id, was in (old design).tree.techs {

@@ -456,6 +456,29 @@ pub fn swapped_place(place: Size, one: Size, other: Size) -> Size {
 
 // Two eras change places, each with its name and its cards. The gates stay with the columns.
 pub fn Tree.swap_eras(edit self, one: Size, other: Size) {
+  claim if (one - other).abs() == 1 { succeeds == old @can_swap_with_next(min(one, other)) }
+  claim if succeeds { max(one, other) < @eras.size } else { identical(self, old self) }
+  claim @order == old @order and @eras.size == old @eras.size
+  claim if succeeds {
+    @eras[one].name == (old @eras)[other].name and @eras[other].name == (old @eras)[one].name
+  }
+
+  claim every at, was in old @eras {
+    @eras[at].opens_at == was.opens_at and (at == one or at == other or @eras[at] == was)
+  }
+
+  // No card is lost, and each keeps its cost, bonus and prerequisites, and stays with its era.
+  claim every id: Id { @techs.has(id) == (old @techs).has(id) }
+  claim if succeeds {
+    every id, was in old @techs {
+      now = @techs[id]
+      now == Tech { ..was, era: now.era }
+        and if was.era == one { now.era == other }
+        and if was.era == other { now.era == one }
+        and if was.era != one and was.era != other { now.era == was.era }
+    }
+  }
+
   if one >= @eras.size or other >= @eras.size { fail Refusal.no_such_era }
   var techs = copy @techs
   for _, edit tech in techs { tech.era = swapped_place(tech.era, one, other) }
@@ -466,6 +489,13 @@ pub fn Tree.swap_eras(edit self, one: Size, other: Size) {
 
   @techs = techs
   (@eras[one].name, @eras[other].name) = (@eras[other].name, @eras[one].name)
+}
+
+// There's a next era, and none of its cards needs one of this era's.
+pub spec fn Tree.can_swap_with_next(self, era: Int) -> Bool {
+  era + 1 < @eras.size and every _, tech in @techs {
+    tech.era != era + 1 or every need in tech.needs { @techs[need].era != era }
+  }
 }
 
 // The era's cards join the one before it, or the one after if it's the first.
