@@ -68,3 +68,73 @@ These follow the rules as README.md gives them, but could hurt a designer.
 - **None of Five Ages' eras can be moved past another.** All four swaps are refused, each with a
   true reason. The ticket mentions no refusal, but SPEC.md rules out the plain swap. README.md asks
   whether the cards in the way should come along.
+
+## 2027-01-09, a second review, of 154107d
+
+I found four more bugs, all in the page's controls, and again none in the games' numbers. The code
+hasn't changed since the review above, so its three bugs still stand.
+
+### What I tried
+
+I looked where that review didn't, on the built site in Chromium.
+
+- 100 random boards, each after a drag, a new cost, a deletion or a removed era, against a model of
+  my own: turns, shift tags, long waits, skipped eras, unchosen cards, a ledger, the standings on an
+  earlier turn, and which cards came along. All agreed, and each drop gave the turns that it had
+  shown.
+- Killing the browser soon after an edit or an Undo, killing it again as it reopened, and reopening
+  in two tabs. Nothing was lost. Going Back to the page showed what another tab had saved meanwhile.
+- Full storage with one tab and with two, freeing it again, blocked storage, and a saved board cut
+  short. The page warned each time, except in bug 4.
+- Double clicks, held keys, the Era list and the prerequisites by the keys, interrupted moves by the
+  keys, odd numbers and titles, switching tabs while typing, and 150 quick edits while weighing.
+
+I didn't try a real phone, a screen reader or another browser.
+
+### Bugs
+
+**1. Typing an era's name in a card's Era list can move other cards to the wrong era, unannounced.**
+
+- Input: in Five Ages, rename Renaissance to Modern. Open Steam Engine, go to its Era list with Tab,
+  and type "Mod" without opening the list.
+- Right answer: Steam Engine goes to Modern, and no other card moves, since README.md has just the
+  cards that must come along do so. That's what happens if the list is opened first.
+- What it did: Gunpowder also went from Modern to Medieval, and that was saved. Rusher now gets it
+  on turn 90 and not 73, and Beeliner on 79 and not 76. But the line under the board said "Steam
+  Engine moved to Modern: every discovery keeps its turn." One Undo left both cards in Medieval.
+- Going one era too far with the arrows, and back (Up, Up, Down), does the same.
+
+**2. A double click on an era's Remove can remove two eras.**
+
+- Input: in Five Ages, at 1920 by 1080, double-click Classical's Remove.
+- Right answer: just Classical goes, since nobody asked to remove Medieval. A double click on a
+  prerequisite's × removes just one.
+- What it did: Classical and Medieval were both merged into Ancient, with a message for each, and
+  that took their names and gates. One Undo brings back only Medieval.
+- It also happened at 1024 wide, by a double tap at 393, and at 1440 once the board had a sixth era.
+  It didn't with five eras at 1280 or 1440.
+
+**3. Looking at another tab while typing a name loses what was typed so far.**
+
+- Input: click "Add a technology", and type "Animal". Switch to another browser tab, come back, type
+  " Husbandry", and press Enter.
+- Right answer: "Animal Husbandry". A cost carries on that way, with 12 and then 5 giving 125.
+- What it did: the card was named "Husbandry". An era's name and the campaign's title do the same.
+
+**4. With storage full, a reload drops what's being typed, without asking.**
+
+- Input: make an edit to Five Ages, and then fill the site's local storage. Type "The Long Road to
+  Rome" over the title, and reload without pressing Enter.
+- Right answer: the browser asks first, as it does after Enter. README.md says that leaving the page
+  enters what's typed, and that the page asks before you leave if it can't save.
+- What it did: it reloaded with no question or message, and the title was "Five Ages". Only that one
+  entry is lost.
+
+### For the owner to decide
+
+- **A click on a card's handle picks it up, and the next click on another card drops it there.**
+  Click Compass's handle, and then Pottery as if to open it, and Compass moves to Ancient. The line
+  under the board does show that a card is held, but neither Help nor README.md gives this way of
+  moving one.
+- **A board with a title of 255 letters can't be downloaded,** and the page says nothing. One of 200
+  can. Should a title have a limit?
