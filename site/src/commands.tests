@@ -1,5 +1,6 @@
-import test_tabs { css, open_tab, role }
-import ./helpers { column, enter, open_board }
+import test_tabs { BrowserTab, css, open_tab, role }
+import ./helpers { column, enter, open_board, open_file, saved }
+import ./rules/helpers as boards { pair }
 
 with test_tabs
 
@@ -65,4 +66,85 @@ test "Ctrl+Z takes back a new prerequisite, and then typing, and neither touches
   tab.type("Cost", "7")
   tab.press("ctrl+z")
   expect tab.value("Cost") == "250" and tab.value("Income bonus") == "3"
+}
+
+// A small board, and the label of every field to type in, with or without an open card.
+fn open_fields(is_card_open: Bool) -> (BrowserTab, List<Text>) {
+  tab = open_board()
+  open_file(tab, pair)
+  var fields: List<Text> = ["Campaign title", "Name of era 1", "Name of era 2", css(".gate input")]
+  if is_card_open {
+    tab.click("Edit Steam")
+    fields += ["Name", "Cost", "Income bonus", "Prerequisites"]
+  } else {
+    fields += ["Turns", "Base income", "Long wait"]
+  }
+
+  expect tab.count(css("input:not([type=checkbox], [type=range], [type=file])")) == fields.size
+  (tab, fields)
+}
+
+test "the keys go back and forth through the edits in order, whichever field has the focus" {
+  set_time_limit(120s)
+  (tab, fields) = open_fields(each(false, true))
+  var boards = List<Text?>()
+  for field in fields.filter(label => label != "Prerequisites") {
+    boards.push(saved(tab))
+    enter(tab, field, "42")
+  }
+
+  boards.push(saved(tab))
+  for at in reverse 1..boards.size {
+    for field in fields {
+      for (keys, board) in [("ctrl+z", at - 1), ("ctrl+shift+z", at)] {
+        tab.press_in(field, keys)
+        expect saved(tab) == boards[board]
+      }
+    }
+
+    tab.press("ctrl+z")
+  }
+
+  // No field is left with a value that would be entered on leaving it.
+  tab.click(css("h1"))
+  expect saved(tab) == boards[0] and fields.all(field => tab.value(field) != "42")
+}
+
+test "in any field that holds typing, the keys change that typing and nothing else" {
+  set_time_limit(120s)
+  (tab, fields) = open_fields(each(false, true))
+  enter(tab, "Campaign title", "To undo")
+  enter(tab, "Name of era 1", "To redo")
+  tab.click("Undo")
+  (board, values) = (saved(tab), fields.map(field => tab.value(field)))
+  for field in fields {
+    // A number's field can hold "-", though it then has no value.
+    for typed in ["42", "-"] {
+      tab.type(field, typed)
+      tab.press("ctrl+shift+z")
+      expect saved(tab) == board
+      tab.press("ctrl+z")
+      expect fields.map(other => tab.value(other)) == values
+      tab.click(css("h1"))
+      expect saved(tab) == board and tab.is_enabled("Redo")
+    }
+
+    // Once the typing has gone, it's the latest edit's turn.
+    tab.type(field, "42")
+    for _ in 0..2 { tab.press("ctrl+z") }
+    expect tab.value("Campaign title") == "Pair"
+    tab.press("ctrl+shift+z")
+    expect saved(tab) == board and fields.map(other => tab.value(other)) == values
+  }
+}
+
+test "the keys undo and redo from a menu or a dialog too" {
+  tab = open_board()
+  enter(tab, "Turns", "70")
+  tab.click("Add an era")
+  tab.click(each("Boards", "How it works", "Thrifty's ledger"))
+  tab.press("ctrl+z")
+  expect tab.count(css(".era")) == 5 and saved(tab) is some(text) and text.contains(`"turns":70`)
+  tab.press("ctrl+shift+z")
+  expect tab.count(css(".era")) == 6
 }

@@ -14,6 +14,9 @@ pub fn turns_on(tab: BrowserTab, card: Str) -> Text {
   tab.texts(css(".tech[data-name='{card}'] .arrival b")).join(" ")
 }
 
+// The board as it's saved, which is none until the first edit.
+pub fn saved(tab: BrowserTab) -> Text? { tab.stored(:unsent, "design") }
+
 pub fn card(name: Str) -> Text { css(".tech[data-name='{name}']") }
 
 // Lifts a card and holds it over the top of another, without letting go.
