@@ -1,4 +1,5 @@
 // The keyboard's shortcuts.
+import browser
 import widgets/shortcuts { Command }
 import ./entries
 import ./help
@@ -18,12 +19,48 @@ pub const all: List<Command<Action>> = [
 
 pub fn run(action: Action) {
   match action {
-    :undo => workspace.step_back()
-    :redo => workspace.step_forward()
+    :undo => undo()
+    :redo => redo()
     :play => playback.toggle()
     :close_card => close_card()
     :help => help.open()
   }
+}
+
+// A field that has been typed in shows no new value until it's finished, even once the typing has
+// gone. So these two finish it before they change the board.
+fn undo() {
+  if entries.is_unfinished() { return entries.take_back() }
+  entries.finish()
+  workspace.step_back()
+}
+
+fn redo() {
+  if entries.is_unfinished() { return }
+  entries.finish()
+  workspace.step_forward()
+}
+
+// Shortcuts aren't heard in a dialog, and leave Undo and Redo to the browser in a field. But the
+// browser has one history for all the fields, and would change a field that was left long ago.
+task hear_undo_everywhere {
+  document.on_keydown(key => run_if_undo_or_redo(key), capture: true)
+}
+
+fn run_if_undo_or_redo(key: KeyboardEvent) {
+  keys = shortcuts.keys_of(KeyEvent {
+    key: key.key,
+    code: key.code,
+    shift: key.shift_key,
+    ctrl: key.ctrl_key,
+    alt: key.alt_key,
+    meta: key.meta_key,
+  })
+
+  command = all.first_where(it => it.keys == keys and it.id is :undo | :redo) else return
+  key.prevent_default()
+  key.stop_propagation()
+  run(command.id)
 }
 
 action close_card() {

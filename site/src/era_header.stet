@@ -62,6 +62,7 @@ pub view EraHeader(index: Size, era: Era, report: EraReport) {
           aria-label="Discoveries that open {era.name}"
           data-tip="Discoveries from all the earlier eras count"
           value={era.opens_at}
+          data-entered={era.opens_at}
           on.change={workspace.make(:set_gate(index, value))}
         />
         if era.opens_at == 1 { "discovery" } else { "discoveries" }

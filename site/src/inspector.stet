@@ -41,6 +41,7 @@ pub view Inspector(tech: Tech) {
           type="number"
           min="1"
           value={tech.cost}
+          data-entered={tech.cost}
           on.change={workspace.make(:set_cost(tech.id, value))}
         />
       </label>
@@ -50,6 +51,7 @@ pub view Inspector(tech: Tech) {
           type="number"
           min="0"
           value={tech.bonus}
+          data-entered={tech.bonus}
           on.change={workspace.make(:set_bonus(tech.id, value))}
         />
       </label>

@@ -8,6 +8,7 @@ import ./rules/tree { Name }
 pub view NameField(current: Text, on.rename: Name, ...input) {
   <input
     value={current}
+    data-entered={current}
     autocomplete="off"
     on.change={if Name.of(unicode.trim(value)) is some(name) { on.rename(name) }}
     on.focus={select_all(event.handle)}
