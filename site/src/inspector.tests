@@ -1,5 +1,5 @@
-import test_tabs { css, open_tab, role }
-import ./helpers { card, column, enter, open_file, start_from, turns_on }
+import test_tabs { BrowserTab, css, open_tab, role }
+import ./helpers { card, column, enter, open_board, open_file, start_from, turns_on }
 import ./rules/design_file
 import ./rules/helpers as trees { campaign, three_eras }
 
@@ -139,4 +139,50 @@ test "any card can be starred, and then stays the goal wherever it's moved" {
   tab.click(css(".inspector footer button:not(.danger)"))
   tab.type("Era", era)
   expect tab.texts(css(".tech:has(.goal) .name")) == [name]
+}
+
+// Goes to a card's Era list without opening it, and presses these keys.
+fn press_in_era_list(tab: BrowserTab, name: Str, keys: [Str]) {
+  tab.click("Edit {name}")
+  tab.press_in("Income bonus", "tab")
+  for key in keys { tab.press(key) }
+}
+
+fn layout(tab: BrowserTab) -> List<Text> { tab.texts(css(".tech .name, .era .add")) }
+
+test "an era that's only passed in the Era list gets no cards" {
+  tab = open_board()
+  before = layout(tab)
+  is_typed = each(false, true)
+  era = if is_typed { "Modern" } else { "Renaissance" }
+  if is_typed {
+    enter(tab, "Name of era 4", era)
+    press_in_era_list(tab, "Steam Engine", ["M", "o", "d", "tab"])
+  } else {
+    press_in_era_list(tab, "Steam Engine", ["up", "up", "down", "tab"])
+  }
+
+  expect column(tab, era)
+    == ["Astronomy", "Banking", "Gunpowder", "Alchemy", "Printing Press", "Steam Engine"]
+  expect column(tab, "Medieval").size == 5 and turns_on(tab, "Gunpowder") == "83 73 81 76"
+  expect tab.texts(css(".impact p"))
+    == ["Steam Engine moved to {era}: every discovery keeps its turn."]
+  tab.click("Undo")
+  expect layout(tab) == before and tab.is_disabled("Undo") == not is_typed
+}
+
+test "coming back to the card's own era changes nothing, and going two eras is one step" {
+  tab = open_board()
+  before = layout(tab)
+  press_in_era_list(tab, "Steam Engine", ["up", "up", "down", "down", "tab"])
+  expect layout(tab) == before and tab.is_disabled("Undo")
+  tab.focus("Era")
+  for key in ["up", "up", "tab"] { tab.press(key) }
+  expect column(tab, "Medieval")[5..] == ["Gunpowder", "Steam Engine"]
+  expect turns_on(tab, "Gunpowder") == "83 90 81 79"
+  expect tab.texts(css(".impact p")) == [
+    "Gunpowder and Steam Engine moved to Medieval: 1 discovery sooner, 5 later, 5 gained and 4 lost.",
+  ]
+  tab.click("Undo")
+  expect layout(tab) == before and tab.is_disabled("Undo")
 }
