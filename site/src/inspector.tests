@@ -1,7 +1,10 @@
+import random
 import test_tabs { BrowserTab, css, open_tab, role }
-import ./helpers { card, column, enter, open_board, open_file, start_from, turns_on }
+import ./helpers { card, column, enter, open_board, open_file, saved, start_from, turns_on }
 import ./rules/design_file
+import ./rules/edits
 import ./rules/helpers as trees { campaign, three_eras }
+import ./samples/samples { Sample }
 
 with test_tabs
 
@@ -185,4 +188,52 @@ test "coming back to the card's own era changes nothing, and going two eras is o
   ]
   tab.click("Undo")
   expect layout(tab) == before and tab.is_disabled("Undo")
+}
+
+type Ending = enter | tab | escape | click | another_app
+
+test "however an era is reached and entered, the board is as if it was picked directly" {
+  set_time_limit(120s)
+  ending = each(Ending.all)
+  var dice = random.new(Int(ending))
+  design = Sample.five_ages.design()
+  tab = open_board()
+  enter(tab, "Turns", "70")
+  tab.click("Undo")
+  for _ in 0..4 {
+    tech = design.tree.cards()[dice.below(25)]
+    keys = List.filled_by(5, _ => ["up", "down", "home", "end", "up", "down"][dice.below(6)])
+    press_in_era_list(tab, tech.name, keys)
+    era = Size.of(tab.value("Era").to_int() else -1) else panic("the list shows an era")
+    match ending {
+      :enter | :tab | :escape => tab.press(ending.name)
+      :click => tab.click(css("h1"))
+      :another_app => {
+        tab.hide()
+        tab.show()
+      }
+    }
+
+    if era != tech.era {
+      picked = edits.apply(design, :move(tech.id, era, none))
+      expect board_in(tab) == design_file.write(picked)
+      tab.click("Undo")
+    }
+
+    expect board_in(tab) == design_file.write(design)
+    expect tab.is_disabled("Undo") and tab.is_enabled("Redo")
+  }
+}
+
+fn board_in(tab: BrowserTab) -> Text { design_file.write(design_file.parse(saved(tab) else "")) }
+
+test "Ctrl+Z takes back an era that isn't entered yet, and then the latest edit" {
+  tab = open_board()
+  enter(tab, "Campaign title", "Mine")
+  before = layout(tab)
+  press_in_era_list(tab, "Steam Engine", ["up", "up", "ctrl+z"])
+  expect tab.value("Era") == "4" and tab.value("Campaign title") == "Mine"
+  for key in ["up", "enter", "ctrl+z", "ctrl+z", "tab"] { tab.press(key) }
+  expect layout(tab) == before and tab.value("Era") == "4"
+  expect tab.value("Campaign title") == "Five Ages"
 }
