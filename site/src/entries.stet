@@ -8,25 +8,36 @@ import browser
 // A field that doesn't edit the board, such as a search, is empty until it's typed in.
 fn entered_in(field: Element) -> Text { field.get_attribute("data-entered") else "" }
 
-// The field that has the focus, if it holds typing.
-fn unfinished() -> HTMLInputElement? {
-  field = try document.active_element?.as<HTMLInputElement>()
-  is_typed_in = field.type == "text" or field.type == "number"
-  if is_typed_in and field.value != entered_in(field) { field } else { none }
+// The field or list that has the focus.
+fn focused() -> HTMLElement? {
+  element = try document.active_element?.as<HTMLElement>()
+  if element.matches("input, select") { element } else { none }
 }
 
-pub fn is_unfinished() -> Bool { unfinished() is not none }
+// Whether the focus is in a field that holds typing.
+pub fn is_unfinished() -> Bool {
+  field = focused() else return false
+  if field.as<HTMLSelectElement>() is some(list) { return list.value != entered_in(field) }
+  field.as<HTMLInputElement>() is some(input)
+    and input.type is "text" | "number"
+    and input.value != entered_in(field)
+}
 
-// Takes back all the typing. That's done as more typing, so that the field's own code hears of it.
+// Takes back all the typing. That's done as a person would, so that the field's own code hears of it.
 pub fn take_back() {
-  field = unfinished() else return
-  field.select()
-  _ = document.exec_command(:insert_text, entered_in(field))
+  field = focused() else return
+  if field.as<HTMLSelectElement>() is some(list) {
+    list.value = entered_in(field)
+    Window.report_change(list.id)
+  } else {
+    _ = document.exec_command(:select_all)
+    _ = document.exec_command(:insert_text, entered_in(field))
+  }
 }
 
 // Has the field that's being typed in report its entry now. It keeps the focus.
 pub fn finish() {
-  field = document.active_element?.as<HTMLInputElement>() else return
+  field = focused() else return
   field.blur()
   field.focus(prevent_scroll: true)
 }

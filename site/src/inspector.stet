@@ -1,4 +1,5 @@
 // The panel in which a card is edited.
+import browser
 import icons { Icon }
 import text_search
 import widgets/combobox { MultiSelect, Option }
@@ -12,7 +13,6 @@ import ./words
 import ./workspace
 
 pub view Inspector(tech: Tech) {
-  live tree = workspace.design.tree
   live is_chosen_goal = workspace.design.goal == tech.id
 
   fn remove() {
@@ -56,12 +56,7 @@ pub view Inspector(tech: Tech) {
         />
       </label>
     </div>
-    <label>
-      "Era"
-      <select value={tech.era} on.change={workspace.make(:move(tech.id, value, none))}>
-        for index, era in @tree.eras key index { <option value="{index}">{era.name}</option> }
-      </select>
-    </label>
+    <EraList tech={tech}/>
     <Prerequisites tech={tech}/>
     <Fates id={tech.id}/>
     <footer>
@@ -84,6 +79,50 @@ pub view Inspector(tech: Tech) {
       </button>
     </footer>
   </section>
+}
+
+// A closed list reports each era that the keys pass, and a move brings cards along for good. So an
+// era that's reached by a key waits to be entered, as typing does. One that's picked doesn't.
+view EraList(tech: Tech) {
+  var reached: Size? = none
+
+  // This runs just long enough to tell the change that a key makes from a pick in the open list.
+  action hear_key() {
+    restart if running
+
+    await sleep(1ms)
+  }
+
+  fn enter() {
+    if @reached.take() is some(era) and era != tech.era {
+      workspace.make(:move(tech.id, era, none))
+    }
+  }
+
+  <label>
+    "Era"
+    <select
+      id="tech-era"
+      value={@reached else tech.era}
+      data-entered={tech.era}
+      on.mount={element.on_keypress(_ => hear_key())}
+      on.keydown={
+        if event.key != "Enter" { return hear_key() }
+        if @reached is not none { event.prevent_default() }
+        enter()
+      }
+      on.keyup.enter={enter()}
+      on.change={
+        @reached = value
+        if not hear_key.running { enter() }
+      }
+      on.blur={enter()}
+    >
+      for index, era in workspace.design.tree.eras key index {
+        <option value="{index}">{era.name}</option>
+      }
+    </select>
+  </label>
 }
 
 fn option_for(tech: Tech) -> Option { Option { value: "{tech.id}", label: tech.name } }
