@@ -148,3 +148,13 @@ test "the keys undo and redo from a menu or a dialog too" {
   tab.press("ctrl+shift+z")
   expect tab.count(css(".era")) == 6
 }
+
+test "a value isn't taken for typing just because its field spells it another way" {
+  tab = open_board()
+  open_file(tab, pair.replace("Early", `Ear\nly`))
+  before = saved(tab)
+  enter(tab, "Turns", "030")
+  tab.press_in(each("Turns", "Name of era 1"), "ctrl+z")
+  tab.click(css("h1"))
+  expect saved(tab) == before and tab.value("Turns") == "20"
+}

@@ -5,8 +5,11 @@
 // typing that isn't entered yet.
 import browser
 
-// A field that doesn't edit the board, such as a search, is empty until it's typed in.
-fn entered_in(field: Element) -> Text { field.get_attribute("data-entered") else "" }
+// A field that doesn't edit the board, such as a search, is empty until it's typed in. No field
+// shows the line breaks that a name from a file may have.
+fn entered_in(field: Element) -> Text {
+  (field.get_attribute("data-entered") else "").replace("\r", "").replace("\n", "")
+}
 
 // The field or list that has the focus.
 fn focused() -> HTMLElement? {
@@ -18,9 +21,12 @@ fn focused() -> HTMLElement? {
 pub fn is_unfinished() -> Bool {
   field = focused() else return false
   if field.as<HTMLSelectElement>() is some(list) { return list.value != entered_in(field) }
-  field.as<HTMLInputElement>() is some(input)
-    and input.type is "text" | "number"
-    and input.value != entered_in(field)
+  input = field.as<HTMLInputElement>() else return false
+  match input.type {
+    "text" => input.value != entered_in(field)
+    "number" => input.value.to_float() != entered_in(field).to_float()
+    else => false
+  }
 }
 
 // Takes back all the typing. That's done as a person would, so that the field's own code hears of it.
