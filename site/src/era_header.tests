@@ -1,5 +1,5 @@
-import test_tabs { BrowserTab, css, open_blank_tab, open_tab }
-import ./helpers { column, enter, open_file, turns_on }
+import test_tabs { BrowserTab, css, open_blank_tab, open_tab, wait }
+import ./helpers { column, enter, open_file, open_phone, press_at, spot_of, turns_on }
 import ./rules/design_file
 import ./rules/helpers as boards { land_sea_and_sky, pair }
 
@@ -173,4 +173,37 @@ test "on a phone, the board scrolls to keep a moved era in view" {
   }
 
   expect not tab.overflows_horizontally(css("html, .era"))
+}
+
+test "a double click or tap on Remove removes one era" {
+  set_time_limit(120s)
+  is_phone = each(false, true)
+  tab = if is_phone { open_phone(393) } else { open_tab("/") }
+  before = (eras(tab), tab.texts(css(".era")))
+  if is_phone {
+    spot = spot_of(tab, "Remove Classical")
+    for _ in 0..2 { press_at(tab, :finger, spot) }
+  } else {
+    tab.resize(1920, 1080)
+    tab.double_click("Remove Classical")
+  }
+
+  expect eras(tab) == "Ancient, Medieval (7), Renaissance (10), Industrial (15)"
+  expect column(tab, "Ancient").size == 11
+  tab.click("Undo")
+  expect (eras(tab), tab.texts(css(".era"))) == before and tab.is_disabled("Undo")
+}
+
+test "on a phone, a second tap where Move later was doesn't remove the era" {
+  set_time_limit(120s)
+  tab = open_phone(each(375, 393, 430))
+  tab.tap("Add an era")
+  for _ in 0..2 { tab.tap("Move earlier: Era 6") }
+  expect tab.value("Name of era 4") == "Era 6"
+  spot = spot_of(tab, "Move later: Era 6")
+  press_at(tab, :finger, spot)
+  wait(each(700ms, 2s))
+  press_at(tab, :finger, spot)
+  expect tab.count(css(".era")) == 6
+  expect tab.value("Name of era 5") == "Era 6" or tab.value("Name of era 6") == "Era 6"
 }

@@ -1,5 +1,5 @@
 // Ways to read the page back.
-import test_tabs { BrowserTab, css, open_tab, wait }
+import test_tabs { BrowserTab, css, open_blank_tab, open_tab, wait }
 import ./rules/design { Design }
 import ./rules/design_file
 import ./rules/tree { Era, Tree, max_eras, max_techs }
@@ -39,6 +39,40 @@ pub fn open_board() -> BrowserTab {
   tab = open_tab("/")
   tab.resize(1440, 900)
   tab
+}
+
+// The sample, on a touch screen.
+pub fn open_phone(width: Int) -> BrowserTab {
+  tab = open_blank_tab()
+  tab.add_touch_screen()
+  tab.resize(width, 850)
+  tab.visit("/")
+  tab
+}
+
+pub type Pointer = mouse | finger
+
+// The middle of a control, in the window, once it has been scrolled into sight.
+pub fn spot_of(tab: BrowserTab, target: Str) -> (F64, F64) {
+  tab.hover(target)
+  box = tab.bounding_box(target)
+  (box.x + box.width / 2.0, box.y + box.height / 2.0)
+}
+
+// Presses whatever is at a spot in the window, for a tenth of a second.
+pub fn press_at(tab: BrowserTab, pointer: Pointer, spot: (F64, F64)) {
+  page = tab.bounding_box(css("main"))
+  (x, y) = (spot.0 - page.x, spot.1 - page.y)
+  if pointer == :finger {
+    tab.finger_down(css("main"), x, y)
+    wait(100ms)
+    tab.finger_up()
+  } else {
+    tab.point_at(css("main"), x, y)
+    tab.pointer_down()
+    wait(100ms)
+    tab.pointer_up()
+  }
 }
 
 pub fn enter(tab: BrowserTab, field: Str, text: Str) {
