@@ -10,6 +10,7 @@ import ./help { Help }
 import ./impact { Impact }
 import ./inspector { Inspector }
 import ./overview { Findings, Overview }
+import ./presses
 import ./selection
 import ./timeline { Timeline }
 import ./toolbar { Toolbar }
@@ -20,6 +21,7 @@ view Page() {
   <main
     class="app"
     on.keydown={if @keys.press(event, commands.all) is some(action) { commands.run(action) }}
+    on.mousedown={presses.note(event)}
   >
     <Toolbar/>
     <Board/>

@@ -1,9 +1,11 @@
 // The top of an era's column: its name, its gate, and what went wrong there.
+import browser
 import icons { Icon }
 import widgets/toasts
 import ./entries
 import ./name_field { NameField }
 import ./outcome
+import ./presses
 import ./rules/report { EraReport }
 import ./rules/tree { Era }
 import ./words
@@ -14,11 +16,11 @@ table Direction | step: Int | label: Str     | icon: icons.Drawing {
   later         | 1         | "Move later"   | icons.arrow_right
 }
 
-pub view EraHeader(index: Size, era: Era, report: EraReport) {
-  // Scrolling can bring a moved era's arrow back under the finger, and quick taps on it are meant.
-  live was_just_moved = outcome.comparison?.era_move() is some((_, to)) and to == index
+// A press that follows another in the same spot this soon is the second of a pair.
+const pair_time = 3s
 
-  <header id="heading-{index}">
+pub view EraHeader(index: Size, era: Era, report: EraReport) {
+  <header id="heading-{index}" tabindex="-1">
     <div class="title">
       <NameField
         id="era-{index}"
@@ -33,15 +35,17 @@ pub view EraHeader(index: Size, era: Era, report: EraReport) {
           class="ghost icon small"
           aria-label="{direction.label}: {era.name}"
           data-tip={direction.label}
-          data-allow-double-press={if @was_just_moved { some("") } else { none }}
+          data-allow-double-press={if goes_on(index, direction) { some("") } else { none }}
           disabled={neighbor(index, direction) is none}
-          on.click={move(index, direction)}
+          on.click={move(index, direction, event.touch)}
         >
           <Icon name={direction.icon}/>
         </button>
       }
       if workspace.design.tree.eras.size > 1 {
+        // The key keeps the focus from passing to the next era's Remove.
         <button
+          key={workspace.design.tree.eras.size}
           class="ghost icon small remove"
           aria-label="Remove {era.name}"
           data-tip="Remove this era, and keep its cards"
@@ -77,8 +81,20 @@ fn neighbor(index: Size, direction: Direction) -> Size? {
   if 0 <= place < workspace.design.tree.eras.size { place } else { none }
 }
 
-action move(index: Size, direction: Direction) {
+// Whether this arrow takes the era that was just moved on in the same direction. Scrolling can
+// bring it back under the finger, and quick taps on it are meant.
+fn goes_on(index: Size, direction: Direction) -> Bool {
+  outcome.comparison?.era_move() is some((from, to)) and to == index and to - from == direction.step
+}
+
+fn is_second_press() -> Bool {
+  presses.time_since_shift() is some(time) and time < pair_time
+}
+
+action move(index: Size, direction: Direction, is_tap: Bool) {
   skip if running
+
+  if is_second_press() and not goes_on(index, direction) { return }
 
   // Some browsers leave the focus in a field when a button is pressed. What's typed there has to be
   // entered while its era is still in this column.
@@ -87,6 +103,11 @@ action move(index: Size, direction: Direction) {
   to = neighbor(index, direction) else return
   if not workspace.make(:move_era(index, to)) { return }
 
+  // The arrow stays under the finger, as far as the board can scroll.
+  if is_tap {
+    document.element(".scroller").scroll_by(left_of(to) - left_of(index), 0)
+  }
+
   // At either end of the board, just one of the era's arrows can take the focus.
   back = if direction == :earlier { Direction.later } else { Direction.earlier }
   arrow = if neighbor(to, direction) is none { back } else { direction }
@@ -94,7 +115,14 @@ action move(index: Size, direction: Direction) {
   Window.scroll_into_view("heading-{to}")
 }
 
+fn left_of(index: Size) -> F64 {
+  document.element("#heading-{index}").get_bounding_client_rect().left
+}
+
 fn remove(index: Size) {
+  // Someone who's moving an era may study the board for any time before the next press.
+  is_moving = outcome.comparison?.era_move() is not none and presses.time_since_shift() is not none
+  if is_second_press() or is_moving { return }
   eras = copy workspace.design.tree.eras
   if not workspace.make(:remove_era(index)) { return }
   heir = eras[if index == 0 { 1 } else { index - 1 }]

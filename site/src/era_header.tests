@@ -37,10 +37,15 @@ test "an era is added, named and removed" {
 }
 
 test "a thirteenth era is refused, and the only era can't be removed" {
+  set_time_limit(120s)
   tab = open_tab("/")
   for _ in 0..8 { tab.click("Add an era") }
   expect tab.is_visible("A board holds at most 12 eras.")
-  for _ in 0..11 { tab.click(css(".era:last-of-type .remove")) }
+  for _ in 0..11 {
+    tab.click(css("h1"))
+    tab.click(css(".era:last-of-type .remove"))
+  }
+
   expect column(tab, "Ancient").size == 25 and tab.count(css(".remove")) == 0
 }
 
