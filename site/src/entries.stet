@@ -29,7 +29,8 @@ pub fn is_unfinished() -> Bool {
   }
 }
 
-// Takes back all the typing. That's done as a person would, so that the field's own code hears of it.
+// Takes back all the typing. That's done as a person would, so that the field's own code hears of
+// it.
 pub fn take_back() {
   field = focused() else return
   if field.as<HTMLSelectElement>() is some(list) {
