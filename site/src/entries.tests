@@ -1,5 +1,7 @@
-import test_tabs { css, open_tab }
-import ./helpers { Pointer, card, open_board, press_at, spot_of, turns_on }
+import test_tabs { BrowserTab, css, open_tab, role }
+import ./helpers {
+  Pointer, card, column, hold_over, open_board, press_at, saved, spot_of, turns_on,
+}
 
 with test_tabs
 
@@ -57,4 +59,81 @@ test "a number that's typed is entered, and then a card is deleted or a list is 
   expect tab.attribute(css("[data-kind=long_wait]"), "open") is none
   for _ in 0..2 { tab.click("Undo") }
   expect tab.texts(css("[data-name=Alchemy] .cost")) == ["200 pts"]
+}
+
+// An entry, and a control that it moves or changes. The Era list's entry is keys to press.
+data Scene { card: Text = "", field: Text, typed: Text, control: Text, width: Int = 1440 }
+
+fn scenes() -> List<Scene> {
+  [
+    Scene {
+      card: "Steel",
+      field: "Cost",
+      typed: "100",
+      control: css("[data-kind=skipped] summary"),
+    },
+    Scene { card: "Steel", field: "Cost", typed: "100", control: "Close card" },
+    Scene { card: "Steel", field: "Cost", typed: "100", control: css(".chip-remove") },
+    Scene { card: "Steel", field: "Cost", typed: "100", control: "Income bonus" },
+    Scene { card: "Steel", field: "Cost", typed: "100", control: "Beeline for this", width: 393 },
+    Scene { card: "Steel", field: "Name", typed: "Iron", control: "Delete" },
+    Scene { card: "Steam Engine", field: "Era", typed: "up up", control: "Edit Alchemy" },
+    Scene {
+      card: "Steam Engine",
+      field: "Era",
+      typed: "up up",
+      control: "Add a technology to Medieval",
+    },
+    Scene { field: "Base income", typed: "9", control: dot("Guilds") },
+    Scene { field: "Base income", typed: "9", control: "Weigh the cards" },
+    Scene { field: "Base income", typed: "9", control: "Fold the timeline", width: 393 },
+    Scene { field: "Name of era 2", typed: "Old", control: css("#heading-1 .remove") },
+  ]
+}
+
+fn dot(name: Str) -> Text { css("[data-player=thrifty] .dot[data-tip^='{name},']") }
+
+fn start(scene: Scene, browser: Str) -> BrowserTab {
+  tab = open_tab("/", browser: browser)
+  tab.resize(scene.width, 900)
+  if not scene.card.is_empty() { tab.click("Edit {scene.card}") }
+  if scene.field == "Era" {
+    for key in scene.typed.split(' ') { tab.press_in("Era", key) }
+  } else {
+    tab.type(scene.field, scene.typed)
+  }
+
+  tab
+}
+
+test "a press after typing does just what it does after typing and Enter" {
+  set_time_limit(120s)
+  (scene, pointer) = (each(scenes()), each(Pointer.all))
+  var outcomes = List<(Text?, List<Text>, List<Text>)>()
+  for is_entered in [true, false] {
+    tab = start(scene, "{is_entered}")
+    if is_entered { tab.press("enter") }
+    press_at(tab, pointer, spot_of(tab, scene.control))
+    shown = tab.texts(css(".inspector, details[open], .impact, .timeline, .toast"))
+    outcomes.push((saved(tab), shown, tab.texts(css(":focus"))))
+    tab.close()
+  }
+
+  expect outcomes[1] == outcomes[0]
+}
+
+test "a finding or a dot opens its card, even if the entry takes it away" {
+  set_time_limit(120s)
+  (turns, name, control) =
+    each(("300", "Alchemy", role(:button, "Alchemy")), ("5", "Guilds", dot("Guilds")))
+  tab = open_board()
+  tab.type("Turns", turns)
+  press_at(tab, each(Pointer.all), spot_of(tab, control))
+  expect tab.value("Name") == name and tab.texts(css(".clock")) == ["Turn {turns} of {turns}"]
+}
+
+test "an entry is made before a card is dragged" {
+  tab = start(Scene { card: "Steam Engine", field: "Era", typed: "up", control: "" }, "tab")
+  hold_over(tab, "Pottery", "Mining")
+  expect column(tab, "Renaissance").has("Steam Engine")
 }
