@@ -27,17 +27,15 @@ pub fn run(action: Action) {
   }
 }
 
-// A field that has been typed in shows no new value until it's finished, even once the typing has
-// gone. So these two finish it before they change the board.
 fn undo() {
   if entries.is_unfinished() { return entries.take_back() }
-  entries.finish()
+  entries.refresh()
   workspace.step_back()
 }
 
 fn redo() {
   if entries.is_unfinished() { return }
-  entries.finish()
+  entries.refresh()
   workspace.step_forward()
 }
 
@@ -67,7 +65,6 @@ action close_card() {
   skip if running
 
   if selection.tech is none { return }
-  entries.finish()
-  await next_draw()
+  await entries.finish()
   selection.close()
 }

@@ -1,6 +1,6 @@
-import test_tabs { BrowserTab, css, open_tab, role }
+import test_tabs { BrowserTab, css, open_tab, role, wait }
 import ./helpers {
-  Pointer, card, column, hold_over, open_board, press_at, saved, spot_of, turns_on,
+  Pointer, card, column, enter, hold_over, open_board, press_at, saved, spot_of, turns_on,
 }
 
 with test_tabs
@@ -88,6 +88,7 @@ fn scenes() -> List<Scene> {
     Scene { field: "Base income", typed: "9", control: "Weigh the cards" },
     Scene { field: "Base income", typed: "9", control: "Fold the timeline", width: 393 },
     Scene { field: "Name of era 2", typed: "Old", control: css("#heading-1 .remove") },
+    Scene { field: "Discoveries that open Medieval", typed: "9", control: "Remove Medieval" },
   ]
 }
 
@@ -109,13 +110,14 @@ fn start(scene: Scene, browser: Str) -> BrowserTab {
 test "a press after typing does just what it does after typing and Enter" {
   set_time_limit(120s)
   (scene, pointer) = (each(scenes()), each(Pointer.all))
-  var outcomes = List<(Text?, List<Text>, List<Text>)>()
+  var outcomes = List<(Text?, List<Text>, Text)>()
   for is_entered in [true, false] {
     tab = start(scene, "{is_entered}")
     if is_entered { tab.press("enter") }
     press_at(tab, pointer, spot_of(tab, scene.control))
     shown = tab.texts(css(".inspector, details[open], .impact, .timeline, .toast"))
-    outcomes.push((saved(tab), shown, tab.texts(css(":focus"))))
+    focus = if tab.count(css(":focus")) == 1 { tab.name_of(css(":focus")) } else { "" }
+    outcomes.push((saved(tab), shown, focus))
     tab.close()
   }
 
@@ -136,4 +138,35 @@ test "an entry is made before a card is dragged" {
   tab = start(Scene { card: "Steam Engine", field: "Era", typed: "up", control: "" }, "tab")
   hold_over(tab, "Pottery", "Mining")
   expect column(tab, "Renaissance").has("Steam Engine")
+}
+
+test "a length that's typed is entered before the timeline is wound" {
+  tab = open_board()
+  tab.type("Turns", "300")
+  press_at(tab, each(Pointer.all), spot_of(tab, "Turn"))
+  expect tab.texts(css(".clock")) == ["Turn 150 of 300"]
+}
+
+test "a click after a number that can't be entered still acts, and the page says why" {
+  set_time_limit(120s)
+  tab = open_board()
+  tab.type("Turns", each("0", "501", "1.5", "3e2"))
+  press_at(tab, :mouse, spot_of(tab, css("[data-kind=long_wait] summary")))
+  wait(1s)
+  expect tab.attribute(css("[data-kind=long_wait]"), "open") is none
+  expect tab.value("Turns") == "90" and tab.has_text(role(:alert), "Turns: ")
+}
+
+test "a number that's corrected after being turned down is entered, however it's left" {
+  tab = open_board()
+  tab.click("Edit Steel")
+  enter(tab, "Cost", "0")
+  for key in ["backspace", "7"] { tab.press(key) }
+  match each("click", "escape", "reload") {
+    "click" => tab.click("Beeline for this")
+    "escape" => tab.press("escape")
+    else => tab.reload()
+  }
+
+  expect tab.texts(css("[data-name=Steel] .cost")) == ["7 pts"]
 }

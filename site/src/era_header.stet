@@ -61,6 +61,7 @@ pub view EraHeader(index: Size, era: Era, report: EraReport) {
       <p class="gate">
         "Opens at"
         <input
+          id="gate-{index}"
           type="number"
           min="0"
           aria-label="Discoveries that open {era.name}"
@@ -98,8 +99,7 @@ action move(index: Size, direction: Direction, is_tap: Bool) {
 
   // Some browsers leave the focus in a field when a button is pressed. What's typed there has to be
   // entered while its era is still in this column.
-  entries.finish()
-  await next_draw()
+  await entries.finish()
   to = neighbor(index, direction) else return
   if not workspace.make(:move_era(index, to)) { return }
 

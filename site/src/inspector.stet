@@ -38,6 +38,7 @@ pub view Inspector(tech: Tech) {
       <label>
         "Cost"
         <input
+          id="tech-cost"
           type="number"
           min="1"
           value={tech.cost}
@@ -48,6 +49,7 @@ pub view Inspector(tech: Tech) {
       <label>
         "Income bonus"
         <input
+          id="tech-bonus"
           type="number"
           min="0"
           value={tech.bonus}

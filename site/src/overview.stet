@@ -1,12 +1,10 @@
 // What the side panel shows while no card is open: the settings, the findings and the players.
 // The findings also show under an open card.
 import icons { Icon }
-import ./entries
 import ./fates
 import ./findings { Finding, Kind }
 import ./outcome
 import ./rules/players { Player }
-import ./rules/tree { Id }
 import ./selection
 import ./settings { Settings }
 import ./weighing
@@ -65,16 +63,11 @@ view Group(kind: Kind, found: List<Finding>) {
       <Icon name={icon_for(kind)}/>{kind.title}<span class="badge">"{found.size}"</span>
     </summary>
     <ul>
-      for i, finding in found key i {
+      // An entry can change the list as a row is clicked, so each row stays with its own card.
+      for i, finding in found key (finding.card, found[..i].count(it => it.card == finding.card)) {
         <li>
           if finding.card is some(id) {
-            <button
-              class="link subject"
-              on.mousedown={event.prevent_default()}
-              on.click={open_card(id)}
-            >
-              {finding.subject}
-            </button>
+            <button class="link subject" on.click={selection.select(id)}>{finding.subject}</button>
           } else {
             <span class="subject">{finding.subject}</span>
           }
@@ -83,14 +76,4 @@ view Group(kind: Kind, found: List<Finding>) {
       }
     </ul>
   </details>
-}
-
-// Entering what's typed can move the findings from under the pointer. So a press on one leaves the
-// focus in its field, and the entry waits for the click.
-action open_card(id: Id) {
-  restart if running
-
-  entries.finish()
-  await next_draw()
-  selection.select(id)
 }

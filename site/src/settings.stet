@@ -8,6 +8,7 @@ pub view Settings() {
     <label>
       "Turns"
       <input
+        id="turns"
         type="number"
         min="1"
         data-tip="How long the campaign lasts"
@@ -19,6 +20,7 @@ pub view Settings() {
     <label>
       "Base income"
       <input
+        id="income"
         type="number"
         min="1"
         data-tip="The points that each player gets a turn, before bonuses"
@@ -30,6 +32,7 @@ pub view Settings() {
     <label>
       "Long wait"
       <input
+        id="long-wait"
         type="number"
         min="1"
         data-tip="This many turns from one discovery to the next, or more, is marked"

@@ -1,5 +1,6 @@
 // The campaign from left to right, with a lane for each player and the controls to play it.
 import icons { Icon }
+import ./entries
 import ./lane { Lane, percent }
 import ./ledger { Ledger }
 import ./outcome
@@ -34,6 +35,7 @@ pub view Timeline() {
         min="0"
         max={@turns}
         value={playback.turn}
+        on.pointerdown={entries.leave()}
         on.input={playback.go_to(value)}
       />
     </div>
