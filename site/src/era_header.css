@@ -1,4 +1,4 @@
-header { box-sizing: border-box; height: var(--header-height); padding-top: 0.4375rem; scroll-margin-inline: 1.5rem }
+header { box-sizing: border-box; height: var(--header-height); padding-top: 0.4375rem; outline: none; scroll-margin-inline: 1.5rem }
 
 .title { display: flex; align-items: center; height: 1.875rem; margin-inline: -0.4375rem -0.875rem }
 .title :global(input) { height: 1.875rem; min-height: 0; padding-block: 0 }
