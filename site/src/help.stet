@@ -22,7 +22,7 @@ pub view Help() {
         </li>
         <li>
           <b>"Moving a card. "</b>
-          "A card is never in an earlier era than its prerequisites, so whatever is in the way comes along. To move one by the keys, press Space on its handle, and then the arrows."
+          "A card is never in an earlier era than its prerequisites, so whatever is in the way comes along. A click on a card's handle picks it up, and the next click on a card drops it there. To move one by the keys, press Space on its handle, and then the arrows."
         </li>
         <li>
           <b>"Moving an era. "</b>
