@@ -52,6 +52,18 @@ test "the largest board can be opened, edited, dragged and played" {
   expect turns_on(tab, "Tech 1").starts_with("1 ") and turns_on(tab, "Tech 2").starts_with("· ")
 }
 
+test "a full board refuses another card, and that isn't a step to undo" {
+  set_time_limit(120s)
+  tab = open_tab("/")
+  open_file(tab, largest_board())
+  tab.click("Add a technology to Era 1")
+  expect tab.is_visible("A board holds at most 200 technologies.")
+  expect tab.count(css(".tech")) == 200 and tab.count(css(".inspector")) == 0
+  tab.click("Undo")
+  expect tab.value("Campaign title") == "Five Ages" and tab.count(css(".tech")) == 25
+  expect tab.is_disabled("Undo")
+}
+
 test "an era is moved on the largest board, and one Undo puts it back" {
   set_time_limit(120s)
   var design = design_file.parse(largest_board())

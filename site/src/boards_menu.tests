@@ -24,6 +24,13 @@ test "a file that isn't a board is refused, and nothing changes" {
   expect tab.has_text(css(".toast"), "That file wasn't opened.") and tab.is_disabled("Undo")
 }
 
+test "a file that isn't UTF-8 is refused, and nothing changes" {
+  tab = open_tab("/")
+  open_file(tab, [0xff, 0xfe, 0x7b, 0x00, 0x7d, 0x00])
+  expect tab.is_visible("That file wasn't opened. It isn't text in UTF-8.")
+  expect tab.is_disabled("Undo")
+}
+
 test "a file that's written by hand opens, with a null goal or without" {
   tab = open_tab("/")
   open_file(tab, each(pair, pair_and(`"goal": null`)))

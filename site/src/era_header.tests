@@ -61,6 +61,34 @@ fn eras(tab: BrowserTab) -> Text {
 
 fn goal(tab: BrowserTab) -> List<Text> { tab.texts(css(".tech:has(.goal) .name")) }
 
+test "the first era is merged into the next, which is then open from the start" {
+  tab = open_tab("/")
+  (ancient, classical) = (column(tab, "Ancient"), column(tab, "Classical"))
+  tab.click("Remove Ancient")
+  expect tab.is_visible("Ancient was merged into Classical.")
+  expect tab.has_text(css(".era[aria-label=Classical] .gate"), "Open from the start")
+  expect (ancient.size, classical.size) == (6, 5)
+    and column(tab, "Classical") == ancient + classical
+  expect eras(tab) == "Classical, Medieval (7), Renaissance (10), Industrial (15)"
+  expect turns_on(tab, "Mathematics") == "33 – 26 60"
+}
+
+test "a gate that's too high and a blank name are turned down, and a gate of 1 is entered" {
+  tab = open_tab("/")
+  gate = "Discoveries that open Classical"
+  enter(tab, gate, "1000")
+  tab.click(css("h1"))
+  expect tab.value(gate) == "3"
+  for name in ["Name of era 2", "Campaign title"] { enter(tab, name, "   ") }
+  expect tab.value("Name of era 2") == "Classical" and tab.value("Campaign title") == "Five Ages"
+  expect tab.is_disabled("Undo")
+  enter(tab, gate, "1")
+  expect tab.value(gate) == "1"
+  expect tab.texts(css(".era[aria-label=Classical] .gate")) == ["Opens at discovery"]
+  expect tab.texts(css(".impact p"))
+    == ["After that change: 14 discoveries sooner, 20 later, 5 gained and 2 lost."]
+}
+
 test "a new era is moved in between two others, and on by the keys alone" {
   set_time_limit(120s)
   tab = open_tab("/")

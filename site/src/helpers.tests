@@ -85,8 +85,8 @@ pub fn start_from(tab: BrowserTab, sample: Str) {
   tab.click(sample)
 }
 
-pub fn open_file(tab: BrowserTab, text: Str) {
-  tab.add_file("board.json", "application/json", text.bytes)
+pub fn open_file(tab: BrowserTab, contents: [u8]) {
+  tab.add_file("board.json", "application/json", contents)
   tab.click("Boards")
   tab.type(css("input[type=file]"), "board.json")
 }

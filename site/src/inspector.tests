@@ -61,11 +61,28 @@ test "only prerequisites that keep the rules are offered" {
   expect turns_on(tab, "Mining").starts_with("7 ")
 }
 
+test "a search for a prerequisite that isn't allowed says why there's no match" {
+  tab = open_tab("/")
+  tab.click("Edit Pottery")
+  tab.type("Prerequisites", "steel")
+  expect tab.is_visible("No match. A prerequisite can't be in a later era, or need this card.")
+}
+
 test "choosing an era moves the card, with whatever needs it" {
   tab = open_tab("/")
   tab.click("Edit Compass")
   tab.type("Era", "Industrial")
   expect column(tab, "Industrial").has("Compass") and column(tab, "Industrial").has("Astronomy")
+}
+
+test "choosing an earlier era brings a chain of prerequisites along, and the line counts them" {
+  tab = open_tab("/")
+  tab.click("Edit Factories")
+  tab.type("Era", "Ancient")
+  expect column(tab, "Ancient")[6..] == ["Currency", "Guilds", "Banking", "Factories"]
+  expect tab.texts(css(".impact p"))
+    == ["4 cards moved to Ancient: 18 discoveries sooner, 14 later, 6 gained and 6 lost."]
+  expect turns_on(tab, "Factories") == "88 – 58 –"
 }
 
 test "a card is added and named, and Undo takes away both it and its panel" {
@@ -87,6 +104,19 @@ test "deleting a card frees what needed it, and Undo restores the link" {
   expect tab.count(css(".chip")) == 0 and tab.count(card("Guilds")) == 0
   tab.click("Undo")
   expect tab.has_text(css(".chip"), "Guilds")
+}
+
+test "deleting the goal passes the star on, and keeping that goal shifts nothing" {
+  tab = open_tab("/")
+  tab.click("Edit Gunpowder")
+  tab.click("Delete")
+  expect tab.is_visible("Gunpowder was deleted.")
+  expect tab.texts(css(".tech:has(.goal) .name")) == ["Railways"]
+  expect turns_on(tab, "Railways") == "– 87 87 –"
+  tab.click("Edit Railways")
+  tab.click("Keep as the goal")
+  expect tab.is_disabled(role(:button, "The Beeliner's goal"))
+  expect tab.texts(css(".impact p")) == ["After that change: every discovery keeps its turn."]
 }
 
 test "the Beeliner heads for the starred card" {

@@ -32,6 +32,21 @@ test "the sample's findings are listed" {
   ]
 }
 
+test "a short campaign ends with a wait in vain, and with cards that were never on offer" {
+  tab = open_tab("/")
+  enter(tab, "Turns", "45")
+  expect listed(tab, "long_wait")
+    == ["Beeliner saves the last 12 turns for Steel, in vain", "From turn 33 to turn 45."]
+  for (name, reason) in [
+    ("Electricity", "Its era never opened."),
+    ("Gunpowder", "No one had its era and its prerequisites in time."),
+  ] {
+    expect tab.texts(css("[data-name={name}] .verdict")) == ["Never on offer"]
+    tab.click("Edit {name}")
+    expect tab.texts(css(".fates .reason")) == ["Nobody, as played. {reason}"]
+  }
+}
+
 test "each locked era is explained" {
   tab = open_tab("/")
   enter(tab, "Discoveries that open Medieval", "13")
