@@ -1,6 +1,6 @@
 import test_tabs { css, open_tab, wait }
 import ./helpers {
-  card, column, enter, hold_over, largest_board, open_board, open_file, start_from, turns_on,
+  card, column, enter, hold_over, largest_board, open_board, open_file, saved, start_from, turns_on,
 }
 import ./rules/design { Design }
 import ./rules/design_file
@@ -73,12 +73,12 @@ test "an era is moved on the largest board, and one Undo puts it back" {
 
   tab = open_board()
   open_file(tab, design_file.write(design))
-  (saved, cards) = (tab.stored(:unsent, "design"), column(tab, "Era 12"))
+  (before, cards) = (saved(tab), column(tab, "Era 12"))
   tab.click("Move earlier: Era 12")
   expect tab.value("Name of era 11") == "Era 12" and column(tab, "Era 12") == cards
   expect tab.count(css(".tech")) == 200
   tab.click("Undo")
-  expect tab.stored(:unsent, "design") == saved
+  expect saved(tab) == before
 }
 
 test "a control's tooltip is on the control itself, where the focus can open it" {

@@ -1,5 +1,5 @@
 import test_tabs { css, open_tab }
-import ./helpers { card, column, hold_over, move_by_keys, open_board, open_file, turns_on }
+import ./helpers { card, column, hold_over, move_by_keys, open_board, open_file, saved, turns_on }
 import ./rules/design { Design }
 import ./rules/design_file
 import ./rules/tree { Tree }
@@ -60,8 +60,8 @@ test "another tab's change shows here, and can't be erased by Undo" {
 test "a saved board that breaks the rules isn't loaded" {
   tab = open_tab("/")
   move_by_keys(tab, "Alchemy", ["right"])
-  saved = tab.stored(:unsent, "design") else panic("the move was saved")
-  tab.store(:unsent, "design", saved.replace(`"Pottery","era":0`, `"Pottery","era":3`))
+  text = saved(tab) else panic("the move was saved")
+  tab.store(:unsent, "design", text.replace(`"Pottery","era":0`, `"Pottery","era":3`))
   tab.reload()
   expect column(tab, "Ancient").has("Pottery") and column(tab, "Renaissance").has("Alchemy")
   expect tab.has_text(css(".impact"), "couldn't be read")

@@ -1,6 +1,6 @@
 import test_tabs { BrowserTab, css, open_tab, wait }
 import ./helpers { column, enter, open_file, start_from, turns_on }
-import ./rules/helpers as files { pair, pair_and }
+import ./rules/test_boards { pair, pair_and }
 
 with test_tabs
 

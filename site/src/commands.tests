@@ -1,6 +1,6 @@
 import test_tabs { BrowserTab, css, open_tab, role }
 import ./helpers { column, enter, open_board, open_file, saved }
-import ./rules/helpers as boards { pair }
+import ./rules/test_boards { pair }
 
 with test_tabs
 

@@ -1,7 +1,9 @@
-import test_tabs { BrowserTab, css, open_blank_tab, open_tab, wait }
-import ./helpers { column, enter, open_file, open_phone, press_at, spot_of, turns_on }
+import test_tabs { BrowserTab, css, open_tab, wait }
+import ./helpers {
+  column, enter, era_names, open_file, open_phone, press_at, saved, spot_of, turns_on,
+}
 import ./rules/design_file
-import ./rules/helpers as boards { land_sea_and_sky, pair }
+import ./rules/test_boards { land_sea_and_sky, pair }
 
 with test_tabs
 
@@ -50,13 +52,10 @@ test "a thirteenth era is refused, and the only era can't be removed" {
 }
 
 // Each column's name, and the discoveries that open it.
-fn eras(tab: BrowserTab) -> Text {
-  List
-    .filled_by(tab.count(css(".era")), index => {
-      name = tab.value("Name of era {index + 1}")
-      if index == 0 { name } else { "{name} ({tab.value("Discoveries that open {name}")})" }
-    })
-    .join(", ")
+fn eras_and_gates(tab: BrowserTab) -> Text {
+  names = era_names(tab)
+  later = names[1..].map(name => "{name} ({tab.value("Discoveries that open {name}")})")
+  (names[..1] + later).join(", ")
 }
 
 fn goal(tab: BrowserTab) -> List<Text> { tab.texts(css(".tech:has(.goal) .name")) }
@@ -69,7 +68,7 @@ test "the first era is merged into the next, which is then open from the start" 
   expect tab.has_text(css(".era[aria-label=Classical] .gate"), "Open from the start")
   expect (ancient.size, classical.size) == (6, 5)
     and column(tab, "Classical") == ancient + classical
-  expect eras(tab) == "Classical, Medieval (7), Renaissance (10), Industrial (15)"
+  expect eras_and_gates(tab) == "Classical, Medieval (7), Renaissance (10), Industrial (15)"
   expect turns_on(tab, "Mathematics") == "33 – 26 60"
 }
 
@@ -93,17 +92,18 @@ test "a new era is moved in between two others, and on by the keys alone" {
   set_time_limit(120s)
   tab = open_tab("/")
   tab.click("Add an era")
-  expect eras(tab).ends_with("Industrial (15), Era 6 (17)")
+  expect eras_and_gates(tab).ends_with("Industrial (15), Era 6 (17)")
   expect turns_on(tab, "Factories") == "89 80 67 –"
   tab.click("Move earlier: Era 6")
-  expect eras(tab).ends_with("Era 6 (15), Industrial (17)") and column(tab, "Era 6").is_empty()
+  expect eras_and_gates(tab).ends_with("Era 6 (15), Industrial (17)")
+    and column(tab, "Era 6").is_empty()
   expect column(tab, "Industrial") == ["Electricity", "Factories", "Steam Engine", "Railways"]
   expect turns_on(tab, "Factories") == "89 82 77 –" and goal(tab) == ["Gunpowder"]
   expect tab.attribute(css(".era[aria-label='Era 6'] .trouble"), "data-tip")
     == "Skipped by Thrifty, Rusher and Investor"
 
   for key in ["enter", "space", "enter"] { tab.press(key) }
-  expect eras(tab)
+  expect eras_and_gates(tab)
     == "Ancient, Era 6 (3), Classical (7), Medieval (10), Renaissance (15), Industrial (17)"
   for era in ["Classical", "Medieval", "Renaissance", "Industrial"] {
     expect trouble(tab, era) == ["1 discovery missing"]
@@ -111,7 +111,7 @@ test "a new era is moved in between two others, and on by the keys alone" {
 
   tab.press("ctrl+z")
   if each(false, true) { tab.reload() }
-  expect eras(tab)
+  expect eras_and_gates(tab)
     == "Ancient, Classical (3), Era 6 (7), Medieval (10), Renaissance (15), Industrial (17)"
   expect tab.count(css(".trouble.locked")) == 0 and turns_on(tab, "Banking") == "70 – 64 85"
 }
@@ -119,7 +119,7 @@ test "a new era is moved in between two others, and on by the keys alone" {
 test "either era's arrow makes the same swap, and one Undo puts the board back exactly" {
   tab = open_tab("/")
   open_file(tab, design_file.write(land_sea_and_sky()))
-  (saved, shown) = (tab.stored(:unsent, "design"), tab.texts(css(".era, .lane, .findings")))
+  (before, shown) = (saved(tab), tab.texts(css(".era, .lane, .findings")))
   expect turns_on(tab, "Sails") == "8 8 8 8" and turns_on(tab, "Kites") == "11 11 11 11"
   expect goal(tab) == ["Kites"]
   (arrow, cause) =
@@ -128,10 +128,10 @@ test "either era's arrow makes the same swap, and one Undo puts the board back e
   expect tab.texts(css(".impact p")) == ["{cause}: 4 discoveries sooner and 4 later."]
   expect tab.texts(css("[data-name=Sails] .shift")) == ["+5", "+5", "+5", "+5"]
   expect tab.texts(css(".lane[data-player=thrifty] .span")) == ["Land", "5 −3 Sky", "10 +5 Sea"]
-  expect eras(tab) == "Land, Sky (2), Sea (3)" and goal(tab) == ["Sails"]
+  expect eras_and_gates(tab) == "Land, Sky (2), Sea (3)" and goal(tab) == ["Sails"]
   expect turns_on(tab, "Kites") == "10 10 10 10" and turns_on(tab, "Sails") == "13 13 13 13"
   tab.click("Undo")
-  expect tab.stored(:unsent, "design") == saved
+  expect saved(tab) == before
   expect tab.texts(css(".era, .lane, .findings")) == shown
 }
 
@@ -139,13 +139,13 @@ test "an era that's moved to the front is open from the start, and its other arr
   tab = open_tab("/")
   open_file(tab, pair)
   tab.click("Move earlier: Late")
-  expect eras(tab) == "Late, Early (2)" and turns_on(tab, "Steam") == "1 1 1 1"
+  expect eras_and_gates(tab) == "Late, Early (2)" and turns_on(tab, "Steam") == "1 1 1 1"
   expect tab.has_text(css(".era[aria-label=Late] .gate"), "Open from the start")
   expect trouble(tab, "Early") == ["1 discovery missing"]
   expect tab.is_disabled("Move earlier: Late") and tab.is_disabled("Move later: Early")
   expect tab.is_focused("Move later: Late")
   tab.press("enter")
-  expect eras(tab) == "Early, Late (2)" and tab.is_focused("Move earlier: Late")
+  expect eras_and_gates(tab) == "Early, Late (2)" and tab.is_focused("Move earlier: Late")
   tab.click("Remove Late")
   expect tab.is_disabled("Move earlier: Early") and tab.is_disabled("Move later: Early")
 }
@@ -162,38 +162,36 @@ test "a name that's still being typed goes with its era, and a gate stays with i
     tab.click("Move earlier: Late")
   }
 
-  expect eras(tab) == "Modern, Early (2)" and tab.is_focused("Move later: Modern")
+  expect eras_and_gates(tab) == "Modern, Early (2)" and tab.is_focused("Move later: Modern")
   expect column(tab, "Modern") == ["Steam"] and column(tab, "Early") == ["Pottery", "Writing"]
   tab.type("Discoveries that open Early", "1")
   tab.click("Move earlier: Early")
-  expect eras(tab) == "Early, Modern (1)"
+  expect eras_and_gates(tab) == "Early, Modern (1)"
 }
 
 test "a swap that would put a card before its prerequisite says so, and changes nothing" {
   tab = open_tab("/")
-  before = eras(tab)
+  before = eras_and_gates(tab)
   arrow = each("Move earlier: Classical", "Move later: Ancient")
   tab.click(arrow)
   expect tab.is_visible("Classical can't come before Ancient, since Mathematics needs Writing.")
-  expect eras(tab) == before and tab.is_focused(arrow)
-  expect tab.is_disabled("Undo") and tab.stored(:unsent, "design") is none
+  expect eras_and_gates(tab) == before and tab.is_focused(arrow)
+  expect tab.is_disabled("Undo") and saved(tab) is none
 }
 
 test "another tab shows a moved era, and its own change ends the comparison" {
   (tab, other) = (open_tab("/"), open_tab("/"))
   open_file(tab, pair)
   tab.click("Move later: Early")
-  expect eras(other) == "Late, Early (2)" and tab.has_text(css(".impact"), "Early moved later")
+  expect eras_and_gates(other) == "Late, Early (2)"
+    and tab.has_text(css(".impact"), "Early moved later")
   other.click("Remove Early")
-  expect eras(tab) == "Late" and tab.has_text(css(".impact"), "Drag a card")
+  expect eras_and_gates(tab) == "Late" and tab.has_text(css(".impact"), "Drag a card")
 }
 
 test "on a phone, the board scrolls to keep a moved era in view" {
   set_time_limit(120s)
-  tab = open_blank_tab()
-  tab.add_touch_screen()
-  tab.resize(360, 740)
-  tab.visit("/")
+  tab = open_phone(360, height: 740)
   tab.click("Add an era")
   for arrow in ["Move earlier: Era 6", "Move later: Era 6"] {
     for _ in 0..5 {
@@ -212,7 +210,7 @@ test "a double click or tap on Remove removes one era" {
   set_time_limit(120s)
   is_phone = each(false, true)
   tab = if is_phone { open_phone(393) } else { open_tab("/") }
-  before = (eras(tab), tab.texts(css(".era")))
+  before = (eras_and_gates(tab), tab.texts(css(".era")))
   if is_phone {
     spot = spot_of(tab, "Remove Classical")
     for _ in 0..2 { press_at(tab, :finger, spot) }
@@ -221,10 +219,10 @@ test "a double click or tap on Remove removes one era" {
     tab.double_click("Remove Classical")
   }
 
-  expect eras(tab) == "Ancient, Medieval (7), Renaissance (10), Industrial (15)"
+  expect eras_and_gates(tab) == "Ancient, Medieval (7), Renaissance (10), Industrial (15)"
   expect column(tab, "Ancient").size == 11
   tab.click("Undo")
-  expect (eras(tab), tab.texts(css(".era"))) == before and tab.is_disabled("Undo")
+  expect (eras_and_gates(tab), tab.texts(css(".era"))) == before and tab.is_disabled("Undo")
 }
 
 test "on a phone, a second tap where Move later was doesn't remove the era" {

@@ -1,7 +1,7 @@
 import test_tabs { BrowserTab, css, open_tab }
 import ./helpers { enter, hold_over, open_board, open_file, start_from, turns_on }
 import ./rules/design_file
-import ./rules/helpers as boards { mill_and_statue, pair }
+import ./rules/test_boards { mill_and_statue, pair }
 
 with test_tabs
 

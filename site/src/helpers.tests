@@ -1,8 +1,13 @@
-// Ways to read the page back.
+// Ways to open the page, to use it and to read it back.
 import test_tabs { BrowserTab, css, open_blank_tab, open_tab, wait }
 import ./rules/design { Design }
 import ./rules/design_file
 import ./rules/tree { Era, Tree, max_eras, max_techs }
+
+// The eras' names, from left to right.
+pub fn era_names(tab: BrowserTab) -> List<Text> {
+  List.filled_by(tab.count(css(".era")), index => tab.value("Name of era {index + 1}"))
+}
 
 // The names on the cards of an era, from the top down.
 pub fn column(tab: BrowserTab, era: Str) -> List<Text> {
@@ -42,10 +47,10 @@ pub fn open_board() -> BrowserTab {
 }
 
 // The sample, on a touch screen.
-pub fn open_phone(width: Int) -> BrowserTab {
+pub fn open_phone(width: Int, height: Int = 850) -> BrowserTab {
   tab = open_blank_tab()
   tab.add_touch_screen()
-  tab.resize(width, 850)
+  tab.resize(width, height)
   tab.visit("/")
   tab
 }

@@ -3,7 +3,7 @@ import test_tabs { BrowserTab, css, open_tab, role }
 import ./helpers { card, column, enter, open_board, open_file, saved, start_from, turns_on }
 import ./rules/design_file
 import ./rules/edits
-import ./rules/helpers as trees { campaign, three_eras }
+import ./rules/test_boards { campaign, three_eras }
 import ./samples/samples { Sample }
 
 with test_tabs

@@ -1,7 +1,7 @@
 import test_tabs { BrowserTab, css, open_tab, role }
 import ./helpers { enter, open_file }
 import ./rules/design_file
-import ./rules/helpers as trees { busy_tree, campaign }
+import ./rules/test_boards { busy_tree, campaign }
 import ./rules/players { Run }
 
 with test_tabs

@@ -3,26 +3,28 @@ import ./helpers { enter, open_board }
 
 with test_tabs
 
-fn listed(tab: BrowserTab, kind: Str) -> List<Text> { tab.texts(css("[data-kind={kind}] li > *")) }
+fn subjects_and_details(tab: BrowserTab, kind: Str) -> List<Text> {
+  tab.texts(css("[data-kind={kind}] li > *"))
+}
 
 test "the sample's findings are listed" {
   tab = open_tab("/")
-  expect listed(tab, "locked").is_empty()
-  expect listed(tab, "late") == ["Industrial", "Beeliner ends 1 discovery short."]
-  expect listed(tab, "skipped") == [
+  expect subjects_and_details(tab, "locked").is_empty()
+  expect subjects_and_details(tab, "late") == ["Industrial", "Beeliner ends 1 discovery short."]
+  expect subjects_and_details(tab, "skipped") == [
     "Medieval",
     "Skipped by Thrifty, who opened Renaissance without any of its cards.",
     "Renaissance",
     "Skipped by Thrifty, who opened Industrial without any of its cards.",
   ]
-  expect listed(tab, "long_wait") == [
+  expect subjects_and_details(tab, "long_wait") == [
     "Beeliner waits 17 turns for Steel", "From turn 33 to turn 50.",
     "Beeliner waits 17 turns for Gunpowder", "From turn 59 to turn 76.",
   ]
 
   // Classical and The Wheel come on turn 10, and the Investor has Renaissance and Universities
   // on 45.
-  expect listed(tab, "unchosen") == [
+  expect subjects_and_details(tab, "unchosen") == [
     "War Elephants",
     "It was on offer from turn 11, and was passed over.",
     "Alchemy",
@@ -35,7 +37,7 @@ test "the sample's findings are listed" {
 test "a short campaign ends with a wait in vain, and with cards that were never on offer" {
   tab = open_tab("/")
   enter(tab, "Turns", "45")
-  expect listed(tab, "long_wait")
+  expect subjects_and_details(tab, "long_wait")
     == ["Beeliner saves the last 12 turns for Steel, in vain", "From turn 33 to turn 45."]
   for (name, reason) in [
     ("Electricity", "Its era never opened."),
@@ -51,7 +53,7 @@ test "each locked era is explained" {
   tab = open_tab("/")
   enter(tab, "Discoveries that open Medieval", "13")
   enter(tab, "Discoveries that open Industrial", "26")
-  expect listed(tab, "locked") == [
+  expect subjects_and_details(tab, "locked") == [
     "Medieval",
     "2 discoveries missing. It opens at 13, and the eras before it hold 11.",
     "Renaissance",

@@ -1,7 +1,7 @@
 import test_tabs { BrowserTab, css, open_tab, wait }
-import ./helpers { Pointer, open_file, open_phone, press_at, spot_of }
+import ./helpers { Pointer, era_names, open_file, open_phone, press_at, spot_of }
 import ./rules/design_file
-import ./rules/helpers as boards { campaign }
+import ./rules/test_boards { campaign }
 import ./rules/tree { Era, Tree }
 
 with test_tabs
@@ -16,10 +16,6 @@ fn open_eras(pointer: Pointer, width: Int) -> BrowserTab {
   for name in names[1..] { tree.add_era(Era { name, opens_at: 0 }) }
   open_file(tab, design_file.write(campaign(tree, 5, 20)))
   tab
-}
-
-fn eras(tab: BrowserTab) -> List<Text> {
-  List.filled_by(tab.count(css(".era")), index => tab.value("Name of era {index + 1}"))
 }
 
 table Button | label: Str      | step: Int {
@@ -53,10 +49,10 @@ test "a second press on any button of an era's heading does the same to that era
       if once == names { continue }
       spot = spot_of(tab, "{button.label} {name}")
       press_at(tab, pointer, spot)
-      expect eras(tab) == once
+      expect era_names(tab) == once
       wait(gap)
       press_at(tab, pointer, spot)
-      shown = eras(tab)
+      shown = era_names(tab)
       expect shown == once or shown == after(once, name, button)
       for _ in 0..if shown == once { 1 } else { 2 } { tab.click("Undo") }
     }
@@ -74,7 +70,7 @@ test "someone who keeps tapping an arrow never removes an era, however slowly" {
       wait(4s)
     }
 
-    expect eras(tab).size == names.size
+    expect era_names(tab).size == names.size
   }
 }
 
@@ -86,14 +82,14 @@ test "a second tap on a menu's choice doesn't remove the era that the menu hid" 
   expect tab.downloads().size == 1
   wait(1s)
   press_at(tab, :finger, remove)
-  expect eras(tab) == names
+  expect era_names(tab) == names
 }
 
 test "a second Enter doesn't remove the next era" {
   tab = open_eras(:mouse, 1920)
   tab.press_in("Remove B", "enter")
   tab.press("enter")
-  expect eras(tab) == ["A", "C", "D", "E", "F"]
+  expect era_names(tab) == ["A", "C", "D", "E", "F"]
 }
 
 type Approach = from_elsewhere | after_a_pause
@@ -112,5 +108,5 @@ test "going to a Remove and pressing it works at once, even where the last one w
   }
 
   press_at(tab, pointer, spot)
-  expect eras(tab) == ["A", "D", "E", "F"]
+  expect era_names(tab) == ["A", "D", "E", "F"]
 }

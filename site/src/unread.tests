@@ -1,7 +1,7 @@
 import random
 import test_tabs { BrowserTab, TabStorageArea, css, open_tab, wait }
 import ./helpers { enter, start_from }
-import ./rules/helpers as files { pair }
+import ./rules/test_boards { pair }
 
 with test_tabs
 

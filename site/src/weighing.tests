@@ -1,8 +1,8 @@
 import random
 import test_tabs { BrowserTab, becomes_true, css, open_tab, role, wait }
-import ./helpers { enter, hold_over, largest_board, open_board, open_file, start_from }
+import ./helpers { enter, hold_over, largest_board, open_board, open_file, saved, start_from }
 import ./rules/design_file
-import ./rules/helpers as boards { busy_tree, campaign, mill_and_statue }
+import ./rules/test_boards { busy_tree, campaign, land_sea_and_sky, mill_and_statue }
 import ./rules/tree { Tree }
 import ./words
 
@@ -31,7 +31,7 @@ fn paying(tab: BrowserTab) -> Int { tab.count(css(".mark[data-verdict=pays]")) }
 
 const both_lists = "[data-kind=never_worth], [data-kind=pays_early]"
 
-fn listed(tab: BrowserTab, kind: Str) -> List<Text> {
+fn cards_and_worths(tab: BrowserTab, kind: Str) -> List<Text> {
   tab.texts(css("[data-kind={kind}] li")).map(line => line.replace("Its best worth is ", ""))
 }
 
@@ -49,7 +49,7 @@ test "the switch marks each card, and changes nothing else" {
   expect mark(tab, "Railways") == "Never worth taking −1,417"
   expect mark(tab, "War Elephants") == "Never worth taking"
   expect tab.texts(games) == played and tab.bounding_boxes(css(".tech, .arrivals")) == boxes
-  expect tab.is_disabled("Undo") and tab.stored(:unsent, "design") is none
+  expect tab.is_disabled("Undo") and saved(tab) is none
 
   at_the_end = marks(tab)
   tab.type("Turn", "7")
@@ -109,7 +109,7 @@ test "a top card's tab stands apart from its era's label" {
 }
 
 fn expect_five_ages_lists(tab: BrowserTab) {
-  expect listed(tab, "never_worth") == [
+  expect cards_and_worths(tab, "never_worth") == [
     "War Elephants Nobody gets it in time, even by heading for it.",
     "Railways −1,417.",
     "Alchemy −1,236.",
@@ -118,7 +118,7 @@ fn expect_five_ages_lists(tab: BrowserTab) {
     "Factories −267.",
     "Printing Press −61.",
   ]
-  expect listed(tab, "pays_early") == ["Astronomy +27."]
+  expect cards_and_worths(tab, "pays_early") == ["Astronomy +27."]
 }
 
 test "the findings gain two lists, whose cards can be opened" {
@@ -144,7 +144,7 @@ test "an edit or an Undo takes the verdicts away at once, and brings new ones" {
   finish(tab)
   expect mark(tab, "Printing Press") == "Pays +86"
   expect mark(tab, "Astronomy") == "Never worth taking −10"
-  expect listed(tab, "pays_early").is_empty()
+  expect cards_and_worths(tab, "pays_early").is_empty()
   tab.click("Undo")
   expect shows_no_verdicts(tab)
   finish(tab)
@@ -152,7 +152,8 @@ test "an edit or an Undo takes the verdicts away at once, and brings new ones" {
   tab.click("Close card")
   enter(tab, "Turns", "110")
   finish(tab)
-  expect listed(tab, "never_worth") == ["Alchemy −827.", "War Elephants −700.", "Railways −533."]
+  expect cards_and_worths(tab, "never_worth")
+    == ["Alchemy −827.", "War Elephants −700.", "Railways −533."]
   expect paying(tab) == 22
 }
 
@@ -169,7 +170,7 @@ test "the all-clear shows only once weighing has found nothing" {
   expect tab.is_visible(all_clear) and not tab.is_visible("Still weighing, so there may be more.")
   enter(tab, "Turns", "6")
   finish(tab, 2)
-  expect listed(tab, "never_worth") == ["Mill −2."] and not tab.is_visible(all_clear)
+  expect cards_and_worths(tab, "never_worth") == ["Mill −2."] and not tab.is_visible(all_clear)
   tab.click(the_switch)
   expect tab.is_visible(all_clear)
 }
@@ -178,7 +179,7 @@ type Step = edit_board | undo | open_another | flip | pause
 
 // The marks that the saved board should get, in its order.
 fn exact_marks(tab: BrowserTab) -> List<Text> {
-  design = design_file.parse(tab.stored(:unsent, "design") else panic("a board was opened"))
+  design = design_file.parse(saved(tab) else panic("a board was opened"))
   report = Report.of(design)
   design.tree.cards().map(tech => {
     weight = worth.weigh(report, tech.id)
@@ -270,7 +271,7 @@ test "a worth of nine digits shows whole, on its card and in the panel" {
 
 test "an open card stays open when its era is moved, and the verdicts follow" {
   tab = open_tab("/")
-  open_file(tab, design_file.write(boards.land_sea_and_sky()))
+  open_file(tab, design_file.write(land_sea_and_sky()))
   weigh_all(tab, 4)
   tab.click("Edit Sails")
   expect mark(tab, "Sails") == "Pays +28" and mark(tab, "Kites") == "Needed −30"

@@ -1,7 +1,7 @@
 import test_tabs { BrowserTab, TabStorageArea, css, open_blank_tab, open_tab }
-import ./helpers { enter, open_file, start_from, turns_on }
+import ./helpers { enter, open_file, saved, start_from, turns_on }
 import ./rules/design_file
-import ./rules/helpers as files { pair, pair_and }
+import ./rules/test_boards { pair, pair_and }
 
 with test_tabs
 
@@ -9,7 +9,7 @@ with test_tabs
 test "an edit is saved where a crash can't take it" {
   tab = open_tab("/")
   enter(tab, "Campaign title", "Mine")
-  expect tab.stored(:unsent, "design") is some(text) and text.contains("Mine")
+  expect saved(tab) is some(text) and text.contains("Mine")
 }
 
 test "a board that an earlier version saved is opened, and can be edited" {
@@ -51,7 +51,7 @@ test "a board still opens after a tab has starred a card that another had delete
   tab.click("Edit Writing")
   tab.store(:unsent, "design", pair.replace(`"id": 2`, `"id": 4`), is_heard: false)
   tab.click("Beeline for this")
-  expect tab.stored(:unsent, "design") is some(text) and not text.contains("goal")
+  expect saved(tab) is some(text) and not text.contains("goal")
   tab.reload()
   expect turns_on(tab, "Writing") == "6 6 6 6"
   tab.click("Boards")

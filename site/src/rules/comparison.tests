@@ -1,4 +1,4 @@
-import ./helpers { Few, Several, busy_tree, campaign, land_sea_and_sky, three_eras }
+import ./test_boards { Few, Several, busy_tree, campaign, land_sea_and_sky, three_eras }
 
 // At 3 points a turn, Thrifty finds Fire on turn 4, Song on 8, Kilns on 13 and Bronze on 20.
 fn after(change: Edit) -> Comparison {

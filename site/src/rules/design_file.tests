@@ -1,4 +1,4 @@
-import ./helpers { Several, Sketch, busy_tree, campaign, pair, three_eras }
+import ./test_boards { Several, Sketch, busy_tree, campaign, pair, three_eras }
 import ./report { Report }
 
 test "a design reads back as it was written" (sketch: Sketch) {

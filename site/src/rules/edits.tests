@@ -1,5 +1,5 @@
 import ./design_file
-import ./helpers { Few, Several, busy_tree, campaign, three_eras }
+import ./test_boards { Few, Several, busy_tree, campaign, three_eras }
 
 fn start() -> Design { campaign(three_eras(), 5, 20) }
 

@@ -1,4 +1,4 @@
-import ./helpers { three_eras }
+import ./test_boards { three_eras }
 
 fn play(aims: [Id], base_income: Income) -> Game {
   var game = Game(three_eras(), base_income)

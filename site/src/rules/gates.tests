@@ -1,4 +1,4 @@
-import ./helpers { three_eras }
+import ./test_boards { three_eras }
 
 fn all_missing(tree: Tree) -> List<Int> {
   List.filled_by(tree.eras.size, era => missing(tree, era))

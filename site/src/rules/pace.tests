@@ -1,4 +1,4 @@
-import ./helpers { campaign, three_eras }
+import ./test_boards { campaign, three_eras }
 import ./players
 
 // At 3 points a turn, Thrifty finds Fire on turn 4, Song on 8, Kilns on 13 and Bronze on 20.

@@ -1,5 +1,5 @@
 import ./gates
-import ./helpers { Few, Several, Sketch, busy_tree, campaign, three_eras }
+import ./test_boards { Few, Several, Sketch, busy_tree, campaign, three_eras }
 import ./model { Twist }
 import ./tree { Era, Tree }
 

@@ -1,4 +1,4 @@
-import ./helpers { Few, Several, Sketch, busy_tree, campaign, three_eras }
+import ./test_boards { Few, Several, Sketch, busy_tree, campaign, three_eras }
 import ./tree { Era, Tree, max_techs }
 
 fn thrifty_waits(report: Report) -> List<(Int, Int, Text, Bool)> {

@@ -1,5 +1,5 @@
 import json
-import ./helpers { Few, Several, Sketch, campaign, three_eras }
+import ./test_boards { Few, Several, Sketch, campaign, three_eras }
 
 fn ids(cards: [tree.Tech]) -> List<Id> { cards.map(tech => tech.id) }
 

@@ -1,4 +1,4 @@
-import ./helpers { Few, Several, Sketch, busy_tree, chain, three_eras }
+import ./test_boards { Few, Several, Sketch, busy_tree, chain, three_eras }
 
 test "a lineage follows prerequisites all the way back" {
   expect chain().lineage(3) == [3, 2, 1]

@@ -1,4 +1,4 @@
-import ./helpers { chain, three_eras }
+import ./test_boards { chain, three_eras }
 
 test "a line goes from the right of a prerequisite to the left of what needs it" {
   var tree = three_eras()

@@ -1,6 +1,6 @@
 import ./design_file
 import ./edits
-import ./helpers { Few, Several, Sketch, busy_tree, campaign, mill_and_statue, pair_and }
+import ./test_boards { Few, Several, Sketch, busy_tree, campaign, mill_and_statue, pair_and }
 import ./model { Twist }
 
 fn weights(design: Design) -> List<Weight> {

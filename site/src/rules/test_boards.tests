@@ -1,4 +1,4 @@
-// Trees for the tests of the rules.
+// Trees, designs and files for the tests of the rules and of the page.
 import random
 import ./design { Design }
 import ./tree { Era, Tree }
