@@ -1,9 +1,18 @@
+// What becomes of typing that isn't entered yet. The undo keys' tests are in commands.tests.
+import random
 import test_tabs { BrowserTab, css, open_tab, role, wait }
 import ./helpers {
-  Pointer, card, column, enter, hold_over, open_board, press_at, saved, spot_of, turns_on,
+  Pointer, card, column, enter, eras_and_gates, hold_over, open_board, open_file, press_at, saved,
+  spot_of, turns_on,
 }
+import ./rules/design_file
+import ./rules/edits
+import ./rules/test_boards { pair }
+import ./samples/samples { Sample }
 
 with test_tabs
+
+// Leaving a field that holds typing.
 
 // Each kind of field that the page has, and whether it's in a card's panel.
 table Field | label: Str                        | is_on_card: Bool {
@@ -36,6 +45,33 @@ test "what's typed in a field is saved, however the designer leaves it" {
   if field.is_on_card { next.click(css("#card-1")) }
   expect next.value(field.label) == "42"
 }
+
+test "a cost that's typed is kept when Escape closes the card" {
+  tab = open_tab("/")
+  tab.click("Edit Pottery")
+  tab.type("Cost", "17")
+  tab.press("escape")
+  expect tab.count(css(".inspector")) == 0
+  expect tab.texts(css("[data-name=Pottery] .cost")) == ["17 pts"]
+}
+
+test "a cost that's left half typed goes to its own card, and not to the next" {
+  tab = open_tab("/")
+  tab.click("Edit Pottery")
+  tab.type("Cost", "17")
+  tab.click("Edit Mining")
+  expect tab.value("Cost") == "20"
+  expect tab.texts(css("[data-name=Pottery] .cost")) == ["17 pts"]
+}
+
+test "a setting that's typed and left by a click elsewhere is kept" {
+  tab = open_tab("/")
+  tab.type("Base income", "15")
+  tab.click("Edit Pottery")
+  expect turns_on(tab, "Pottery").starts_with("1 1 1 ")
+}
+
+// Pressing a control while a field holds typing.
 
 test "a cost that's typed is entered, and then the card is starred" {
   tab = open_board()
@@ -134,6 +170,38 @@ test "a finding or a dot opens its card, even if the entry takes it away" {
   expect tab.value("Name") == name and tab.texts(css(".clock")) == ["Turn {turns} of {turns}"]
 }
 
+test "a finding opens its card, even if what's still being typed will move it" {
+  set_time_limit(120s)
+  (is_card_open, finding) = each((false, "Alchemy"), (true, "Railways"))
+  tab = open_board()
+  if is_card_open { tab.click("Edit Pottery") }
+  (field, text) = if is_card_open { ("Cost", "60") } else { ("Name of era 4", "7") }
+  tab.type(field, text)
+  tab.click(role(:button, finding))
+  expect tab.value("Name") == finding and tab.is_focused(css("#panel"))
+  tab.click("Edit Pottery")
+  expect tab.value(field) == text
+}
+
+test "a name that's still being typed goes with its era, and a gate stays with its column" {
+  tab = open_tab("/")
+  open_file(tab, pair)
+  tab.type("Name of era 2", "Modern")
+
+  // A bare click leaves the focus in the field, as a press does in some browsers.
+  if each(false, true) {
+    tab.fire_event("Move earlier: Late", "click")
+  } else {
+    tab.click("Move earlier: Late")
+  }
+
+  expect eras_and_gates(tab) == "Modern, Early (2)" and tab.is_focused("Move later: Modern")
+  expect column(tab, "Modern") == ["Steam"] and column(tab, "Early") == ["Pottery", "Writing"]
+  tab.type("Discoveries that open Early", "1")
+  tab.click("Move earlier: Early")
+  expect eras_and_gates(tab) == "Early, Modern (1)"
+}
+
 test "an entry is made before a card is dragged" {
   tab = start(Scene { card: "Steam Engine", field: "Era", typed: "up", control: "" }, "tab")
   hold_over(tab, "Pottery", "Mining")
@@ -145,6 +213,34 @@ test "a length that's typed is entered before the timeline is wound" {
   tab.type("Turns", "300")
   press_at(tab, each(Pointer.all), spot_of(tab, "Turn"))
   expect tab.texts(css(".clock")) == ["Turn 150 of 300"]
+}
+
+// Typing that's turned down.
+
+test "a cost or a name that makes no sense changes nothing" {
+  tab = open_tab("/")
+  tab.click("Edit Pottery")
+  for typed in ["0", "-3", "1.5", "", "1000000"] { enter(tab, "Cost", typed) }
+  enter(tab, "Income bonus", "-1")
+  enter(tab, "Name", "   ")
+  expect tab.is_disabled("Undo") and tab.value("Name") == "Pottery"
+  expect tab.texts(css("[data-name=Pottery] .figures span")) == ["15 pts", "+1 a turn"]
+}
+
+test "a gate that's too high and a blank name are turned down, and a gate of 1 is entered" {
+  tab = open_tab("/")
+  gate = "Discoveries that open Classical"
+  enter(tab, gate, "1000")
+  tab.click(css("h1"))
+  expect tab.value(gate) == "3"
+  for name in ["Name of era 2", "Campaign title"] { enter(tab, name, "   ") }
+  expect tab.value("Name of era 2") == "Classical" and tab.value("Campaign title") == "Five Ages"
+  expect tab.is_disabled("Undo")
+  enter(tab, gate, "1")
+  expect tab.value(gate) == "1"
+  expect tab.texts(css(".era[aria-label=Classical] .gate")) == ["Opens at discovery"]
+  expect tab.texts(css(".impact p"))
+    == ["After that change: 14 discoveries sooner, 20 later, 5 gained and 2 lost."]
 }
 
 test "a click after a number that can't be entered still acts, and the page says why" {
@@ -169,4 +265,100 @@ test "a number that's corrected after being turned down is entered, however it's
   }
 
   expect tab.texts(css("[data-name=Steel] .cost")) == ["7 pts"]
+}
+
+// An era that's reached by the keys in a card's Era list, which counts as typing.
+
+// Goes to a card's Era list without opening it, and presses these keys.
+fn press_in_era_list(tab: BrowserTab, name: Str, keys: [Str]) {
+  tab.click("Edit {name}")
+  tab.press_in("Income bonus", "tab")
+  for key in keys { tab.press(key) }
+}
+
+fn layout(tab: BrowserTab) -> List<Text> { tab.texts(css(".tech .name, .era .add")) }
+
+test "an era that's only passed in the Era list gets no cards" {
+  tab = open_board()
+  before = layout(tab)
+  is_typed = each(false, true)
+  era = if is_typed { "Modern" } else { "Renaissance" }
+  if is_typed {
+    enter(tab, "Name of era 4", era)
+    press_in_era_list(tab, "Steam Engine", ["M", "o", "d", "tab"])
+  } else {
+    press_in_era_list(tab, "Steam Engine", ["up", "up", "down", "tab"])
+  }
+
+  expect column(tab, era)
+    == ["Astronomy", "Banking", "Gunpowder", "Alchemy", "Printing Press", "Steam Engine"]
+  expect column(tab, "Medieval").size == 5 and turns_on(tab, "Gunpowder") == "83 73 81 76"
+  expect tab.texts(css(".impact p"))
+    == ["Steam Engine moved to {era}: every discovery keeps its turn."]
+  tab.click("Undo")
+  expect layout(tab) == before and tab.is_disabled("Undo") == not is_typed
+}
+
+test "coming back to the card's own era changes nothing, and going two eras is one step" {
+  tab = open_board()
+  before = layout(tab)
+  press_in_era_list(tab, "Steam Engine", ["up", "up", "down", "down", "tab"])
+  expect layout(tab) == before and tab.is_disabled("Undo")
+  tab.focus("Era")
+  for key in ["up", "up", "tab"] { tab.press(key) }
+  expect column(tab, "Medieval")[5..] == ["Gunpowder", "Steam Engine"]
+  expect turns_on(tab, "Gunpowder") == "83 90 81 79"
+  expect tab.texts(css(".impact p")) == [
+    "Gunpowder and Steam Engine moved to Medieval: 1 discovery sooner, 5 later, 5 gained and 4 lost.",
+  ]
+  tab.click("Undo")
+  expect layout(tab) == before and tab.is_disabled("Undo")
+}
+
+type Ending = enter | tab | escape | click | another_app
+
+test "however an era is reached and entered, the board is as if it was picked directly" {
+  set_time_limit(120s)
+  ending = each(Ending.all)
+  var dice = random.new(Int(ending))
+  design = Sample.five_ages.design()
+  tab = open_board()
+  enter(tab, "Turns", "70")
+  tab.click("Undo")
+  for _ in 0..4 {
+    tech = design.tree.cards()[dice.below(25)]
+    keys = List.filled_by(5, _ => ["up", "down", "home", "end", "up", "down"][dice.below(6)])
+    press_in_era_list(tab, tech.name, keys)
+    era = Size.of(tab.value("Era").to_int() else -1) else panic("the list shows an era")
+    match ending {
+      :enter | :tab | :escape => tab.press(ending.name)
+      :click => tab.click(css("h1"))
+      :another_app => {
+        tab.hide()
+        tab.show()
+      }
+    }
+
+    if era != tech.era {
+      picked = edits.apply(design, :move(tech.id, era, none))
+      expect board_in(tab) == design_file.write(picked)
+      tab.click("Undo")
+    }
+
+    expect board_in(tab) == design_file.write(design)
+    expect tab.is_disabled("Undo") and tab.is_enabled("Redo")
+  }
+}
+
+fn board_in(tab: BrowserTab) -> Text { design_file.write(design_file.parse(saved(tab) else "")) }
+
+test "Ctrl+Z takes back an era that isn't entered yet, and then the latest edit" {
+  tab = open_board()
+  enter(tab, "Campaign title", "Mine")
+  before = layout(tab)
+  press_in_era_list(tab, "Steam Engine", ["up", "up", "ctrl+z"])
+  expect tab.value("Era") == "4" and tab.value("Campaign title") == "Mine"
+  for key in ["up", "enter", "ctrl+z", "ctrl+z", "tab"] { tab.press(key) }
+  expect layout(tab) == before and tab.value("Era") == "4"
+  expect tab.value("Campaign title") == "Five Ages"
 }

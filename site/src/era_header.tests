@@ -1,6 +1,6 @@
 import test_tabs { BrowserTab, css, open_tab, wait }
 import ./helpers {
-  column, enter, era_names, open_file, open_phone, press_at, saved, spot_of, turns_on,
+  column, enter, eras_and_gates, open_file, open_phone, press_at, saved, spot_of, turns_on,
 }
 import ./rules/design_file
 import ./rules/test_boards { land_sea_and_sky, pair }
@@ -51,13 +51,6 @@ test "a thirteenth era is refused, and the only era can't be removed" {
   expect column(tab, "Ancient").size == 25 and tab.count(css(".remove")) == 0
 }
 
-// Each column's name, and the discoveries that open it.
-fn eras_and_gates(tab: BrowserTab) -> Text {
-  names = era_names(tab)
-  later = names[1..].map(name => "{name} ({tab.value("Discoveries that open {name}")})")
-  (names[..1] + later).join(", ")
-}
-
 fn goal(tab: BrowserTab) -> List<Text> { tab.texts(css(".tech:has(.goal) .name")) }
 
 test "the first era is merged into the next, which is then open from the start" {
@@ -70,22 +63,6 @@ test "the first era is merged into the next, which is then open from the start" 
     and column(tab, "Classical") == ancient + classical
   expect eras_and_gates(tab) == "Classical, Medieval (7), Renaissance (10), Industrial (15)"
   expect turns_on(tab, "Mathematics") == "33 – 26 60"
-}
-
-test "a gate that's too high and a blank name are turned down, and a gate of 1 is entered" {
-  tab = open_tab("/")
-  gate = "Discoveries that open Classical"
-  enter(tab, gate, "1000")
-  tab.click(css("h1"))
-  expect tab.value(gate) == "3"
-  for name in ["Name of era 2", "Campaign title"] { enter(tab, name, "   ") }
-  expect tab.value("Name of era 2") == "Classical" and tab.value("Campaign title") == "Five Ages"
-  expect tab.is_disabled("Undo")
-  enter(tab, gate, "1")
-  expect tab.value(gate) == "1"
-  expect tab.texts(css(".era[aria-label=Classical] .gate")) == ["Opens at discovery"]
-  expect tab.texts(css(".impact p"))
-    == ["After that change: 14 discoveries sooner, 20 later, 5 gained and 2 lost."]
 }
 
 test "a new era is moved in between two others, and on by the keys alone" {
@@ -148,25 +125,6 @@ test "an era that's moved to the front is open from the start, and its other arr
   expect eras_and_gates(tab) == "Early, Late (2)" and tab.is_focused("Move earlier: Late")
   tab.click("Remove Late")
   expect tab.is_disabled("Move earlier: Early") and tab.is_disabled("Move later: Early")
-}
-
-test "a name that's still being typed goes with its era, and a gate stays with its column" {
-  tab = open_tab("/")
-  open_file(tab, pair)
-  tab.type("Name of era 2", "Modern")
-
-  // A bare click leaves the focus in the field, as a press does in some browsers.
-  if each(false, true) {
-    tab.fire_event("Move earlier: Late", "click")
-  } else {
-    tab.click("Move earlier: Late")
-  }
-
-  expect eras_and_gates(tab) == "Modern, Early (2)" and tab.is_focused("Move later: Modern")
-  expect column(tab, "Modern") == ["Steam"] and column(tab, "Early") == ["Pottery", "Writing"]
-  tab.type("Discoveries that open Early", "1")
-  tab.click("Move earlier: Early")
-  expect eras_and_gates(tab) == "Early, Modern (1)"
 }
 
 test "a swap that would put a card before its prerequisite says so, and changes nothing" {

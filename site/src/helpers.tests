@@ -9,6 +9,13 @@ pub fn era_names(tab: BrowserTab) -> List<Text> {
   List.filled_by(tab.count(css(".era")), index => tab.value("Name of era {index + 1}"))
 }
 
+// Each column's name, and the discoveries that open it.
+pub fn eras_and_gates(tab: BrowserTab) -> Text {
+  names = era_names(tab)
+  later = names[1..].map(name => "{name} ({tab.value("Discoveries that open {name}")})")
+  (names[..1] + later).join(", ")
+}
+
 // The names on the cards of an era, from the top down.
 pub fn column(tab: BrowserTab, era: Str) -> List<Text> {
   tab.texts(css(".era[aria-label='{era}'] .tech .name"))

@@ -1,5 +1,5 @@
 import test_tabs { BrowserTab, css, open_tab, role, wait }
-import ./helpers { enter, open_board }
+import ./helpers { enter }
 
 with test_tabs
 
@@ -90,19 +90,6 @@ test "the findings stay under an open card, follow its edits and open another" {
   wait(1s)
   expect tab.value("Name") == "Steam Engine"
   expect tab.bounding_box(css("#panel")).y < tab.bounding_box("Name").y < 720.0
-}
-
-test "a finding opens its card, even if what's still being typed will move it" {
-  set_time_limit(120s)
-  (is_card_open, finding) = each((false, "Alchemy"), (true, "Railways"))
-  tab = open_board()
-  if is_card_open { tab.click("Edit Pottery") }
-  (field, text) = if is_card_open { ("Cost", "60") } else { ("Name of era 4", "7") }
-  tab.type(field, text)
-  tab.click(role(:button, finding))
-  expect tab.value("Name") == finding and tab.is_focused(css("#panel"))
-  tab.click("Edit Pottery")
-  expect tab.value(field) == text
 }
 
 test "a finding's card is scrolled into sight" {

@@ -13,13 +13,6 @@ test "the campaign's income, length and patience change what the cards show" {
   expect tab.count(css("[data-name=Pottery] .waited")) == 3
 }
 
-test "a setting that's typed and left by a click elsewhere is kept" {
-  tab = open_tab("/")
-  tab.type("Base income", "15")
-  tab.click("Edit Pottery")
-  expect turns_on(tab, "Pottery").starts_with("1 1 1 ")
-}
-
 test "what a setting means is shown when the keys reach it" {
   tab = open_tab("/")
   tab.press_in("Base income", "tab")
