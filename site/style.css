@@ -57,6 +57,9 @@
   background: var(--card);
 }
 
+.panel h2 { margin: 0; font-family: var(--font-heading); font-size: 1.25rem; font-weight: 700 }
+.overview h2:not(:first-child), .findings h2 { padding-top: 0.75rem; border-top: 1px solid var(--border) }
+
 .toast { overflow-wrap: anywhere }
 
 /* A name that's edited where it stands looks like a heading until it's pointed at. */

@@ -6,10 +6,11 @@ import widgets/toasts
 import widgets/tooltips
 import ./board { Board }
 import ./commands
+import ./findings { Findings }
 import ./help { Help }
 import ./impact { Impact }
 import ./inspector { Inspector }
-import ./overview { Findings, Overview }
+import ./overview { Overview }
 import ./presses
 import ./selection
 import ./timeline { Timeline }

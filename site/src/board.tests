@@ -12,7 +12,7 @@ test "the first visit shows the sample, already played out" {
 
   // Pottery costs 15 at 5 a turn. Only the Beeliner goes elsewhere first.
   expect turns_on(tab, "Pottery") == "3 3 3 14"
-  expect tab.texts(css("[data-name=Alchemy] .verdict")) == ["Nobody chose this"]
+  expect tab.texts(css("[data-name=Alchemy] .why-unchosen")) == ["Nobody chose this"]
   expect tab.texts(css(".era[aria-label=Medieval] .trouble")) == ["Skipped by Thrifty"]
 }
 
@@ -117,5 +117,5 @@ test "a card that rich players passed over isn't called too dear for everyone" {
   }))
 
   expect tab.texts(css(".lane[data-player=thrifty] .standing small")) == ["99 in hand"]
-  expect tab.texts(css(".verdict")) == ["Still being saved for"]
+  expect tab.texts(css(".why-unchosen")) == ["Still being saved for"]
 }

@@ -28,7 +28,7 @@
 
 .arrivals { display: grid; grid-template-columns: repeat(4, minmax(0, 1fr)); gap: 0.1875rem; height: 1.125rem; font-size: 0.75rem }
 
-.verdict {
+.why-unchosen {
   grid-column: 1 / -1;
   border-radius: 0.3125rem;
   background: var(--secondary);

@@ -1,12 +1,11 @@
 // A technology's card, with the turn on which each player discovered it.
 import icons { Icon }
 import ./arrival { Arrival }
-import ./fates
 import ./outcome
 import ./playback
-import ./rules/report { Reason }
 import ./rules/tree { Tech }
 import ./selection
+import ./verdicts
 import ./weighing
 import ./words
 import ./workspace
@@ -51,23 +50,17 @@ pub view Card(tech: Tech) {
     </div>
     <div class="arrivals">
       if @reason is some(why) {
-        <span class="verdict" data-tip={words.reason(why)}>{verdict(why)}</span>
+        <span class="why-unchosen" data-tip={words.reason(why)}>{words.short_reason(why)}</span>
       } else {
         for run in outcome.report.runs { <Arrival run={run} tech={tech}/> }
       }
     </div>
     if @weight is some(weight) {
       <span class="mark" data-verdict={weight.verdict().name}>
-        <Icon name={fates.icon_for(weight.verdict())}/>
+        <Icon name={verdicts.icon_for(weight.verdict())}/>
         <span>{weight.verdict().label}</span>
         if weight.best() is some(best) { <b>{words.worth(best)}</b> }
       </span>
     }
   </div>
-}
-
-table verdict(reason: Reason) -> Str {
-  :era_shut or :never_offered => "Never on offer"
-  :passed_over(_)             => "Nobody chose this"
-  :still_saving(_, _)         => "Still being saved for"
 }

@@ -18,7 +18,7 @@ test "an era that can't be opened says exactly how many discoveries are missing"
   enter(tab, "Discoveries that open Medieval", "13")
   expect trouble(tab, "Medieval") == ["2 discoveries missing"]
   expect trouble(tab, "Industrial") == ["2 discoveries missing"]
-  expect tab.texts(css("[data-name=Guilds] .verdict")) == ["Never on offer"]
+  expect tab.texts(css("[data-name=Guilds] .why-unchosen")) == ["Never on offer"]
   tab.click("Add a technology to Medieval")
   expect trouble(tab, "Medieval") == ["2 discoveries missing"]
   tab.click("Add a technology to Ancient")

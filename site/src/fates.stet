@@ -5,16 +5,9 @@ import extra/data_table
 import ./outcome
 import ./rules/players { Player }
 import ./rules/tree { Id }
-import ./rules/worth { Purchase, Verdict, Weight }
+import ./rules/worth { Purchase, Weight }
+import ./verdicts
 import ./words
-
-pub table icon_for(verdict: Verdict) -> icons.Drawing {
-  :out_of_reach => icons.lock
-  :pays         => icons.check
-  :pays_early   => icons.alarm_clock
-  :needed       => icons.key_round
-  :never_worth  => icons.thumbs_down
-}
 
 pub view Fates(id: Id) {
   live tree = outcome.report.design.tree
@@ -24,7 +17,7 @@ pub view Fates(id: Id) {
 
   <div class="fates">
     <p class="ruling" data-verdict={weight.verdict().name}>
-      <Icon name={icon_for(weight.verdict())}/>{weight.verdict().label}
+      <Icon name={verdicts.icon_for(weight.verdict())}/>{weight.verdict().label}
     </p>
     <h3>"Who gets it, and what it's worth"</h3>
     if outcome.report.why_unchosen(id) is some(reason) {

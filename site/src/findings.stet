@@ -1,24 +1,75 @@
-// A report, put into sentences for the designer.
+// What the players found, in sentences for the designer. It shows in the overview, and under an
+// open card.
+import icons { Icon }
+import ./outcome
 import ./rules/gates
 import ./rules/report { Report }
-import ./rules/tree { Id, Tree }
+import ./rules/tree { Id }
 import ./rules/worth { Verdict, Weight }
+import ./selection
+import ./verdicts
+import ./weighing
 import ./words
+import ./workspace
 
-pub table Kind | title: Str {
-  locked       | "Eras that can't be opened"
-  late         | "Eras not reached in time"
-  skipped      | "Skipped eras"
-  long_wait    | "Long waits"
-  unchosen     | "Cards that nobody got"
-  never_worth  | "Never worth taking"
-  pays_early   | "Pays if taken early"
+table Kind    | title: Str                  | icon: icons.Drawing {
+  locked      | "Eras that can't be opened" | icons.lock
+  late        | "Eras not reached in time"  | icons.flag
+  skipped     | "Skipped eras"              | icons.fast_forward
+  long_wait   | "Long waits"                | icons.hourglass
+  unchosen    | "Cards that nobody got"     | icons.ban
+  never_worth | Verdict.never_worth.label   | verdicts.icon_for(:never_worth)
+  pays_early  | Verdict.pays_early.label    | verdicts.icon_for(:pays_early)
 }
 
 // `card` is the one to open, if the finding is about one.
-pub data Finding { subject: Text, detail: Text, card: Id? = none }
+data Finding { subject: Text, detail: Text, card: Id? = none }
 
-pub fn of_kind(report: Report, weights: [Weight], kind: Kind) -> List<Finding> {
+pub view Findings() {
+  live groups = Kind.all.map(kind => (kind, of_kind(outcome.report, weighing.shown, kind)))
+
+  <section class="findings" aria-label="Findings">
+    <h2>"What the players found"</h2>
+    if workspace.design.tree.techs.is_empty() {
+      <p class="muted">"There's nothing to research yet. Add a technology to an era."</p>
+    } else {
+      if not weighing.is_pending and @groups.all(((_, found)) => found.is_empty()) {
+        <p class="alert success">
+          "No long waits and no skipped eras, and every card finds a taker."
+        </p>
+      }
+      for (kind, found) in @groups if not found.is_empty() key kind {
+        <Group kind={kind} found={found}/>
+      }
+      if weighing.is_on and weighing.done < weighing.total {
+        <p class="muted">"Still weighing, so there may be more."</p>
+      }
+    }
+  </section>
+}
+
+view Group(kind: Kind, found: List<Finding>) {
+  <details open data-kind={kind.name}>
+    <summary>
+      <Icon name={kind.icon}/>{kind.title}<span class="badge">"{found.size}"</span>
+    </summary>
+    <ul>
+      // An entry can change the list as a row is clicked, so each row stays with its own card.
+      for i, finding in found key (finding.card, found[..i].count(it => it.card == finding.card)) {
+        <li>
+          if finding.card is some(id) {
+            <button class="link subject" on.click={selection.select(id)}>{finding.subject}</button>
+          } else {
+            <span class="subject">{finding.subject}</span>
+          }
+          <small>{finding.detail}</small>
+        </li>
+      }
+    </ul>
+  </details>
+}
+
+fn of_kind(report: Report, weights: [Weight], kind: Kind) -> List<Finding> {
   match kind {
     :locked => about_eras(report, era => locked(report, era))
     :late => about_eras(report, era => late(report, era))

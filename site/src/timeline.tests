@@ -66,9 +66,9 @@ test "the cards show only what has happened by the chosen turn" {
   expect turns_on(tab, "Mining") == "7 7 · 4" and turns_on(tab, "Writing") == "· · … ·"
   expect tab.attribute(css("[data-name=Writing] [data-player=investor]"), "aria-label")
     == "Investor has saved 24 of 30"
-  expect tab.count(css(".verdict")) == 0 and tab.count(css(".waited")) == 0
+  expect tab.count(css(".why-unchosen")) == 0 and tab.count(css(".waited")) == 0
   tab.type("Turn", "90")
-  expect tab.texts(css(".verdict"))
+  expect tab.texts(css(".why-unchosen"))
     == ["Nobody chose this", "Nobody chose this", "Still being saved for"]
   expect tab.texts(css(".tech:has(.waited) .name")) == ["Steel", "Gunpowder"]
 }

@@ -34,6 +34,13 @@ pub fn reason(why: Reason) -> Text {
   }
 }
 
+// The same, in few enough words to fit on the card.
+pub table short_reason(why: Reason) -> Str {
+  :era_shut or :never_offered => "Never on offer"
+  :passed_over(_)             => "Nobody chose this"
+  :still_saving(_, _)         => "Still being saved for"
+}
+
 // A shift as it's written beside a turn.
 pub table sign(shift: Shift) -> Text {
   :same          => ""

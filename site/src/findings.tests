@@ -43,7 +43,7 @@ test "a short campaign ends with a wait in vain, and with cards that were never 
     ("Electricity", "Its era never opened."),
     ("Gunpowder", "No one had its era and its prerequisites in time."),
   ] {
-    expect tab.texts(css("[data-name={name}] .verdict")) == ["Never on offer"]
+    expect tab.texts(css("[data-name={name}] .why-unchosen")) == ["Never on offer"]
     tab.click("Edit {name}")
     expect tab.texts(css(".fates .reason")) == ["Nobody, as played. {reason}"]
   }
