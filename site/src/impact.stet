@@ -1,6 +1,7 @@
 // The line under the board, which says what a drag would do or what the last edit did.
 import ./outcome
 import ./rules/comparison { Comparison, Tally }
+import ./rules/prose
 import ./unread
 import ./words
 import ./workspace
@@ -38,7 +39,7 @@ fn cause(change: Comparison, is_preview: Bool) -> Text {
   cards = if moved.size > 3 {
     "{moved.size} cards"
   } else {
-    words.listed(moved.map(tech => tech.name))
+    prose.listed(moved.map(tech => tech.name))
   }
 
   if is_preview { "With {cards} in {era}" } else { "{cards} moved to {era}" }
@@ -59,7 +60,7 @@ fn effect(tally: Tally) -> Text {
     )
   }
 
-  if parts.is_empty() { "every discovery keeps its turn." } else { "{words.listed(parts)}." }
+  if parts.is_empty() { "every discovery keeps its turn." } else { "{prose.listed(parts)}." }
 }
 
 expect effect(Tally { later: 1, lost: 2 }) == "1 discovery later and 2 lost."

@@ -7,9 +7,9 @@ import widgets/toasts
 import ./fates { Fates }
 import ./name_field { NameField }
 import ./outcome
+import ./rules/prose
 import ./rules/tree { Tech }
 import ./selection
-import ./words
 import ./workspace
 
 pub view Inspector(tech: Tech) {
@@ -151,7 +151,7 @@ view Prerequisites(tech: Tech) {
     />
     if not @dependents.is_empty() {
       <small class="leads-to">
-        "Leads to {words.listed(@dependents.map(other => other.name))}."
+        "Leads to {prose.listed(@dependents.map(other => other.name))}."
       </small>
     }
   </div>

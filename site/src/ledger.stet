@@ -8,6 +8,7 @@ import ./outcome
 import ./rules/game { Game }
 import ./rules/pace
 import ./rules/players { Player }
+import ./rules/prose
 import ./words
 
 data Line { turn: Int, income: Int, discovery: Text, spent: Int, left: Int }
@@ -28,7 +29,7 @@ fn openings(game: Game) -> Text {
   opened = pace.spans(game).filter(span => span.from > 0)
   if opened.is_empty() { return "Opens no later era." }
   phrases = opened.map(span => "{game.tree.eras[span.era].name} on turn {span.from}")
-  "Opens {words.listed(phrases)}."
+  "Opens {prose.listed(phrases)}."
 }
 
 pub view Ledger(first: Player, on.close) {

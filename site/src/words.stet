@@ -1,20 +1,16 @@
 // The phrases that several parts of the page share.
 import ./rules/comparison { Shift }
 import ./rules/players { Player }
+import ./rules/prose
 import ./rules/report { Reason, Wait }
 
 pub fn discoveries(count: Int) -> Text { count.with_noun("discovery", "discoveries") }
 
 pub fn turns(count: Int) -> Text { count.with_noun("turn", "turns") }
 
-pub fn listed(names: [Text]) -> Text {
-  last = names.last() else return ""
-  if names.size == 1 { last } else { "{names[..names.size - 1].join(", ")} and {last}" }
-}
-
 pub fn who(players: [Player]) -> Text {
   if players.size == Player.all.size { return "everyone" }
-  listed(players.map(player => "{player.label}"))
+  prose.listed(players.map(player => "{player.label}"))
 }
 
 pub fn wait(long: Wait) -> Text {
@@ -56,5 +52,4 @@ pub fn worth(points: Int) -> Text {
 }
 
 expect [-1417, 0, 27].map(worth) == ["−1,417", "0", "+27"]
-expect listed([]) == "" and listed(["A"]) == "A" and listed(["A", "B", "C"]) == "A, B and C"
 expect who([:thrifty, :investor]) == "Thrifty and Investor" and who(Player.all) == "everyone"

@@ -3,26 +3,36 @@ import json { Node }
 import scan
 import ./design { Turns }
 import ./game { Income }
+import ./prose
 import ./tree { Bonus, Cost, Gate, Id, Name }
-import ../words
 
 pub type Part = board | era | card
 
-table Field    | is_needed: Bool | rule: Str {
+table Field    | is_needed: Bool | rule: Text {
   title        | true            | "text that isn't blank"
-  income       | true            | "a whole number from 1 to 9,999"
-  turns        | true            | "a whole number from 1 to 500"
-  long_wait    | true            | "a whole number from 1 to 500"
+  income       | true            | range_of<Income>()
+  turns        | true            | range_of<Turns>()
+  long_wait    | true            | range_of<Turns>()
   goal         | false           | "a card's id, or null"
   eras         | true            | "a list of eras"
   technologies | true            | "a list of cards"
   id           | true            | "a whole number of up to 18 digits"
   name         | true            | "text that isn't blank"
-  opens_at     | false           | "a whole number from 0 to 999"
+  opens_at     | false           | range_of<Gate>()
   era          | true            | "an era's number, counted from 0"
-  cost         | true            | "a whole number from 1 to 999,999"
-  bonus        | true            | "a whole number from 0 to 9,999"
+  cost         | true            | range_of<Cost>()
+  bonus        | true            | range_of<Bonus>()
   needs        | false           | "a list of cards' ids"
+}
+
+// A number's type has its range in words, but gives them only in refusing a number. This runs as
+// the page is built.
+fn range_of<T: json.Json + Owned>() -> Text {
+  _ = json.decode<T>("-1") catch refusal {
+    return refusal.reason.strip_prefix("must be ") else panic("a range begins with those words")
+  }
+
+  panic("no range goes below 0")
 }
 
 table fields_of(part: Part) -> List<Field> {
@@ -87,7 +97,7 @@ fn complaint(part: Part, object: Node) -> Text? {
   fields = fields_of(part)
   if members.first_where(member => fields.all(field => field.name != member.name))
       is some(unknown) {
-    allowed = words.listed(fields.map(field => quoted(field.name)))
+    allowed = prose.listed(fields.map(field => quoted(field.name)))
     return "has an unknown field, {quoted(unknown.name)}. The fields allowed there are {allowed}."
   }
 
