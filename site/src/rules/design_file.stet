@@ -34,8 +34,16 @@ pub spec fn DesignFile.lists(self, tree: Tree) -> Bool {
 }
 
 // It lists a tree that keeps the rules.
-pub spec fn DesignFile.is_sound(self) -> Bool {
+pub spec fn DesignFile.has_sound_tree(self) -> Bool {
   any tree: Tree { @lists(tree) }
+}
+
+// Any goal is one of that tree's cards, too.
+pub spec fn DesignFile.is_sound(self) -> Bool {
+  @has_sound_tree()
+    and if @goal is some(id) {
+      any tech in @technologies { tech.id == id }
+    }
 }
 
 // The text stands for this file, to one or other of `decode`'s readers.
@@ -62,10 +70,22 @@ spec fn DesignFile.has_built(self, tree: Tree) -> Bool {
 pub fn DesignFile.of(design: Design) -> DesignFile {
   claim result.lists(design.tree) and result.is_sound()
 
-  // A tab can star a card that another has just deleted, and a file with that goal wouldn't open.
-  Design { title, income, turns, long_wait, tree, .. } = design
-  goal = if design.goal is some(id) and tree.techs.has(id) { design.goal } else { none }
-  DesignFile { title, income, turns, long_wait, goal, eras: tree.eras, technologies: tree.cards() }
+  Design { title, income, turns, long_wait, goal, tree } = design
+  DesignFile {
+    title,
+    income,
+    turns,
+    long_wait,
+    goal,
+    eras: tree.eras,
+    technologies: tree.cards(),
+  }.without_stray_goal()
+}
+
+// A tab can star a card that another has just deleted, and a file with that goal wouldn't open.
+pub fn DesignFile.without_stray_goal(take self) -> DesignFile {
+  if not @technologies.any(tech => @goal == tech.id) { @goal = none }
+  self
 }
 
 pub fn DesignFile.design(self) -> Design {
@@ -73,20 +93,20 @@ pub fn DesignFile.design(self) -> Design {
     succeeds and result.tree.eras == @eras and result.tree.was_built_from(@technologies)
   }
 
-  claim if succeeds { @has_built(result.tree) }
+  claim if succeeds { @is_shown_by(result) }
   claim never panics
   claim terminates
 
   first = @eras.first() else fail Fault.no_eras
   if first.opens_at > 0 { fail Fault.first_era_shut }
   tree = @grow(first.name)
-  goal = if @goal is some(id) and tree.techs.has(id) { @goal } else { none }
-  Design { title: @title, income: @income, turns: @turns, long_wait: @long_wait, goal, tree }
+  if @goal is some(id) and not tree.techs.has(id) { fail Fault.stray_goal(id) }
+  Design { title: @title, income: @income, turns: @turns, long_wait: @long_wait, goal: @goal, tree }
 }
 
 fn DesignFile.grow(self, first_era: Name) -> Tree {
   proved require @eras.size > 0 and @eras[0] == Era { name: first_era }
-  claim if @is_sound() {
+  claim if @has_sound_tree() {
     succeeds and result.eras == @eras and result.was_built_from(@technologies)
   }
 
@@ -112,12 +132,12 @@ fn DesignFile.grow(self, first_era: Name) -> Tree {
 
   for at, tech in @technologies {
     invariant @has_cards_up_to(tree, @technologies.size)
-    invariant if @is_sound() { @has_links_up_to(tree, at, 0) }
+    invariant if @has_sound_tree() { @has_links_up_to(tree, at, 0) }
     invariant @has_needs_up_to(tree, at, 0)
 
     for linked, need in tech.needs {
       invariant @has_cards_up_to(tree, @technologies.size)
-      invariant if @is_sound() { @has_links_up_to(tree, at, linked) }
+      invariant if @has_sound_tree() { @has_links_up_to(tree, at, linked) }
       invariant @has_needs_up_to(tree, at, linked)
 
       proof @next_link_is_allowed(tree, at, linked)
@@ -157,12 +177,7 @@ pub fn parse(text: Str) -> Design {
   }
 
   file = decode(text)
-  opened = file.design() catch fault { fail Unreadable { why: fault.message(file) } }
-  if file.goal is some(id) and opened.goal is none {
-    fail Unreadable { why: Fault.stray_goal(id).message(file) }
-  }
-
-  opened
+  file.design() catch fault { fail Unreadable { why: fault.message(file) } }
 }
 
 // The first reader refuses an unknown field, but also a harmless 20.0 for 20, or a null for no

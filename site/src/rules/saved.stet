@@ -10,13 +10,17 @@ import ./tree { Id }
 // goal that's no card, since earlier versions of the page could save one.
 pub fn from_text(text: Str) -> DesignFile? {
   claim if result is some(file) { file.is_sound() }
+  claim every file: DesignFile {
+    if json.means(text, file) and file.has_sound_tree() { result is not none }
+  }
+
   claim every design: Design {
     if json.means(text, DesignFile.of(design)) {
       result is some(file) and if design_in(file) returns loaded { loaded.is_same_board(design) }
     }
   }
 
-  DesignFile.of(json.decode<DesignFile>(text).design() catch _ { return none })
+  DesignFile.of(json.decode<DesignFile>(text).without_stray_goal().design() catch _ { return none })
 }
 
 pub fn design_in(file: DesignFile) -> Design {

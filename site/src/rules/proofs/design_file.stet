@@ -35,11 +35,11 @@ spec fn DesignFile.has_needs_up_to(self, tree: Tree, at: Int, linked: Int) -> Bo
 proof fn DesignFile.next_link_is_allowed(self, tree: Tree, at: Int, linked: Int) {
   require 0 <= at < @technologies.size and 0 <= linked < @technologies[at].needs.size
   require @has_cards_up_to(tree, @technologies.size)
-  require if @is_sound() { @has_links_up_to(tree, at, linked) }
+  require if @has_sound_tree() { @has_links_up_to(tree, at, linked) }
 
   spec tech = @technologies[at]
   spec need = tech.needs[linked]
-  claim if @is_sound() {
+  claim if @has_sound_tree() {
     tree.can_link(tech.id, need)
       and tree.techs[tech.id].needs == tech.needs[..linked]
       and not tech.needs[..linked].has(need)
