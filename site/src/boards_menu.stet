@@ -10,6 +10,7 @@ import ./rules/design { Design }
 import ./rules/design_file { DesignFile }
 import ./samples/samples { Sample }
 import ./selection
+import ./store
 import ./unread
 import ./workspace
 
@@ -95,7 +96,7 @@ action switch_to(design: Design) {
   queue if running
 
   menus.close_popover()
-  workspace.catch_up()
+  store.catch_up()
   if has_own_work() {
     is_sure = await dialog.confirm(
       "Replace {workspace.design.title} with {design.title}?",

@@ -30,13 +30,13 @@ pub fn run(action: Action) {
 fn undo() {
   if entries.is_unfinished() { return entries.take_back() }
   entries.refresh()
-  workspace.step_back()
+  workspace.undo()
 }
 
 fn redo() {
   if entries.is_unfinished() { return }
   entries.refresh()
-  workspace.step_forward()
+  workspace.redo()
 }
 
 // Shortcuts aren't heard in a dialog, and leave Undo and Redo to the browser in a field. But the

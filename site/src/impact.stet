@@ -1,10 +1,11 @@
 // The line under the board, which says what a drag would do or what the last edit did.
+import ./history
 import ./outcome
 import ./rules/comparison { Comparison, Tally }
 import ./rules/prose
+import ./store
 import ./unread
 import ./words
-import ./workspace
 
 pub view Impact() {
   <div class="impact" class.preview={outcome.is_preview}>
@@ -12,15 +13,15 @@ pub view Impact() {
       if outcome.comparison is some(change) {
         <b>"{cause(change, outcome.is_preview)}: "</b>
         {effect(change.tally())}
-      } else if workspace.is_saved_board_unreadable {
+      } else if store.is_unreadable {
         <b>"The board that was saved in this browser couldn't be read, so this isn't it."</b>
       } else {
         "Drag a card to another era to see what that does to the pace, or click it to edit it. Its four numbers are the turns on which the players got it."
       }
     </p>
     if outcome.comparison is not none and not outcome.is_preview {
-      <button class="ghost small" on.click={workspace.forget_previous()}>"Hide changes"</button>
-    } else if outcome.comparison is none and workspace.is_saved_board_unreadable {
+      <button class="ghost small" on.click={history.forget_last_edit()}>"Hide changes"</button>
+    } else if outcome.comparison is none and store.is_unreadable {
       <button class="small" on.click={unread.download()}>"Download its text"</button>
     }
   </div>

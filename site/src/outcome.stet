@@ -1,6 +1,7 @@
 // The games that the page shows. While a card is being dragged, they're the games that dropping it
 // there would give.
 import extra/sortable
+import ./history
 import ./rules/comparison { Comparison }
 import ./rules/design { Design }
 import ./rules/edits { Edit }
@@ -29,10 +30,10 @@ pub live goal = @report.design.goal_card()?.id
 pub live comparison: Comparison? = if @trial is some(after) {
   Comparison { before: workspace.report, after }
 } else {
-  workspace.previous.map(((change, before)) => Comparison {
-    before,
+  history.last_edit.map(last => Comparison {
+    before: last.before,
     after: workspace.report,
-    change,
+    change: last.change,
   })
 }
 

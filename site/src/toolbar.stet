@@ -2,6 +2,7 @@
 import icons { Icon }
 import ./boards_menu { BoardsMenu }
 import ./help
+import ./history
 import ./name_field { NameField }
 import ./weighing
 import ./workspace
@@ -38,8 +39,8 @@ pub view Toolbar() {
         class="ghost icon"
         aria-label="Undo"
         data-tip="Undo"
-        disabled={not workspace.can_undo}
-        on.click={workspace.step_back()}
+        disabled={not history.can_undo}
+        on.click={workspace.undo()}
       >
         <Icon name={icons.undo_2}/>
       </button>
@@ -47,8 +48,8 @@ pub view Toolbar() {
         class="ghost icon"
         aria-label="Redo"
         data-tip="Redo"
-        disabled={not workspace.can_redo}
-        on.click={workspace.step_forward()}
+        disabled={not history.can_redo}
+        on.click={workspace.redo()}
       >
         <Icon name={icons.redo_2}/>
       </button>

@@ -2,6 +2,7 @@ import test_tabs { BrowserTab, TabStorageArea, css, open_blank_tab, open_tab }
 import ./helpers { enter, open_file, saved, start_from, turns_on }
 import ./rules/design_file
 import ./rules/test_boards { pair, pair_and }
+import ./samples/samples { Sample }
 
 with test_tabs
 
