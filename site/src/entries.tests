@@ -243,6 +243,32 @@ test "a gate that's too high and a blank name are turned down, and a gate of 1 i
     == ["After that change: 14 discoveries sooner, 20 later, 5 gained and 2 lost."]
 }
 
+test "each number's field takes the ends of its range, and turns down what's past them" {
+  set_time_limit(120s)
+  (field, low, high) = each(
+    ("Turns", 1, 500),
+    ("Base income", 1, 9999),
+    ("Long wait", 1, 500),
+    ("Discoveries that open Late", 0, 999),
+    ("Cost", 1, 999_999),
+    ("Income bonus", 0, 9999),
+  )
+
+  tab = open_tab("/")
+  open_file(tab, pair)
+  if field is "Cost" | "Income bonus" { tab.click("Edit Steam") }
+  for (end, past) in [(high, high + 1), (low, low - 1)] {
+    before = saved(tab)
+    enter(tab, field, "{end}")
+    entered = saved(tab)
+    enter(tab, field, "{past}")
+    expect tab.value(field) == "{past}"
+    tab.press("tab")
+    expect tab.value(field) == "{end}" and tab.has_text(role(:alert), "{field}: ")
+    expect entered != before and saved(tab) == entered
+  }
+}
+
 test "a click after a number that can't be entered still acts, and the page says why" {
   set_time_limit(120s)
   tab = open_board()

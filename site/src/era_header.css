@@ -13,7 +13,7 @@ header { box-sizing: border-box; height: var(--header-height); padding-top: 0.43
 p { display: flex; align-items: center; gap: 0.3125rem; margin: 0; font-size: 0.8125rem; white-space: nowrap }
 
 .gate { height: 1.5rem; color: var(--muted-foreground) }
-.gate input { width: 3.125rem; height: 1.375rem; min-height: 0; padding: 0 0.125rem 0 0.3125rem; font-size: inherit }
+.gate :global(input) { width: 3.125rem; height: 1.375rem; min-height: 0; padding: 0 0.125rem 0 0.3125rem; font-size: inherit }
 
 .trouble {
   width: fit-content;

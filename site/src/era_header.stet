@@ -3,7 +3,7 @@ import browser
 import icons { Icon }
 import widgets/toasts
 import ./entries
-import ./name_field { NameField }
+import ./entry_fields { NameField, NumberField }
 import ./outcome
 import ./presses
 import ./rules/report { EraReport }
@@ -27,7 +27,7 @@ pub view EraHeader(index: Size, era: Era, report: EraReport) {
         class="heading"
         aria-label="Name of era {index + 1}"
         current={era.name}
-        on.rename={workspace.make(:rename_era(index, value))}
+        on.enter={workspace.make(:rename_era(index, value))}
       />
       for direction in Direction.all {
         <button
@@ -60,15 +60,13 @@ pub view EraHeader(index: Size, era: Era, report: EraReport) {
     } else {
       <p class="gate">
         "Opens at"
-        <input
+        <NumberField
           id="gate-{index}"
-          type="number"
           min="0"
           aria-label="Discoveries that open {era.name}"
           data-tip="Discoveries from all the earlier eras count"
-          value={era.opens_at}
-          data-entered={era.opens_at}
-          on.change={workspace.make(:set_gate(index, value))}
+          current={era.opens_at}
+          on.enter={workspace.make(:set_gate(index, value))}
         />
         if era.opens_at == 1 { "discovery" } else { "discoveries" }
       </p>

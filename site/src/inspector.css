@@ -2,7 +2,7 @@
 
 header { display: flex; align-items: center; gap: 0.25rem; margin-inline: -0.375rem }
 .pair { display: grid; grid-template-columns: 1fr 1fr; gap: 0.5rem }
-.pair input { width: 100%; min-width: 0 }
+.pair :global(input) { width: 100%; min-width: 0 }
 .field { display: grid; gap: 0.375rem; grid-template-columns: minmax(0, 1fr) }
 
 .leads-to { margin: 0; color: var(--muted-foreground) }

@@ -4,8 +4,8 @@ import icons { Icon }
 import text_search
 import widgets/combobox { MultiSelect, Option }
 import widgets/toasts
+import ./entry_fields { NameField, NumberField }
 import ./fates { Fates }
-import ./name_field { NameField }
 import ./outcome
 import ./rules/prose
 import ./rules/tree { Tech }
@@ -28,7 +28,7 @@ pub view Inspector(tech: Tech) {
         class="heading"
         aria-label="Name"
         current={tech.name}
-        on.rename={workspace.make(:rename_tech(tech.id, value))}
+        on.enter={workspace.make(:rename_tech(tech.id, value))}
       />
       <button class="ghost icon" aria-label="Close card" on.click={selection.close()}>
         <Icon name={icons.x}/>
@@ -37,24 +37,20 @@ pub view Inspector(tech: Tech) {
     <div class="pair">
       <label>
         "Cost"
-        <input
+        <NumberField
           id="tech-cost"
-          type="number"
           min="1"
-          value={tech.cost}
-          data-entered={tech.cost}
-          on.change={workspace.make(:set_cost(tech.id, value))}
+          current={tech.cost}
+          on.enter={workspace.make(:set_cost(tech.id, value))}
         />
       </label>
       <label>
         "Income bonus"
-        <input
+        <NumberField
           id="tech-bonus"
-          type="number"
           min="0"
-          value={tech.bonus}
-          data-entered={tech.bonus}
-          on.change={workspace.make(:set_bonus(tech.id, value))}
+          current={tech.bonus}
+          on.enter={workspace.make(:set_bonus(tech.id, value))}
         />
       </label>
     </div>

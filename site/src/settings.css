@@ -1,3 +1,3 @@
 .settings { display: grid; grid-template-columns: repeat(3, minmax(0, 1fr)); gap: 0.5rem }
 label { gap: 0.125rem; font-size: 0.8125rem }
-input { width: 100%; min-width: 0 }
+label :global(input) { width: 100%; min-width: 0 }

@@ -1,9 +1,9 @@
 // The bar along the top of the page.
 import icons { Icon }
 import ./boards_menu { BoardsMenu }
+import ./entry_fields { NameField }
 import ./help
 import ./history
-import ./name_field { NameField }
 import ./weighing
 import ./workspace
 
@@ -14,7 +14,7 @@ pub view Toolbar() {
       class="heading"
       aria-label="Campaign title"
       current={workspace.design.title}
-      on.rename={workspace.make(:set_title(value))}
+      on.enter={workspace.make(:set_title(value))}
     />
     <div class="weighing">
       <label>
