@@ -42,3 +42,47 @@ type InRangeOf<T: Json + Plain> = Int where narrowed<T>(it) is not none
 
 // There's no `T.of` for a T that could be any type, but reading one from JSON tests its range too.
 fn narrowed<T: Json + Plain>(number: Int) -> T? { json.decode<T>("{number}") catch _ { none } }
+
+// `current` is a place in `options`. A pick from the open list is entered at once. But a closed
+// list reports each option that the keys pass, so one that's reached by a key counts as typing, and
+// waits for Enter or for the list to be left.
+pub view ListField(id: HtmlName, options: [Text], current: Size, on.enter: Size) {
+  var reached: Size? = none
+
+  fn enter() {
+    if @reached.take() is some(place) and place != current { on.enter(place) }
+  }
+
+  // Nothing in a change says that a key made it, except that it comes before any timer can run.
+  action key_at_work() {
+    restart if running
+
+    await sleep(1ms)
+  }
+
+  fn hear_key(key: KeyEvent) {
+    if key.key != "Enter" { return key_at_work() }
+
+    // Enter would also open the list.
+    if @reached is not none { key.prevent_default() }
+    enter()
+  }
+
+  // An arrow acts at keydown, and a letter at keypress. Of an Enter in the open list, only the
+  // keyup is heard, and it makes no change if it picks the option that had been reached.
+  <select
+    id={id}
+    value={@reached else current}
+    data-entered={current}
+    on.keydown={hear_key(event)}
+    on.mount={element.on_keypress(_ => key_at_work())}
+    on.keyup.enter={enter()}
+    on.blur={enter()}
+    on.change={
+      @reached = value
+      if not key_at_work.running { enter() }
+    }
+  >
+    for place, label in options key place { <option value="{place}">{label}</option> }
+  </select>
+}

@@ -1,10 +1,9 @@
 // The panel in which a card is edited.
-import browser
 import icons { Icon }
 import text_search
 import widgets/combobox { MultiSelect, Option }
 import widgets/toasts
-import ./entry_fields { NameField, NumberField }
+import ./entry_fields { ListField, NameField, NumberField }
 import ./fates { Fates }
 import ./outcome
 import ./rules/prose
@@ -54,7 +53,15 @@ pub view Inspector(tech: Tech) {
         />
       </label>
     </div>
-    <EraList tech={tech}/>
+    <label>
+      "Era"
+      <ListField
+        id="tech-era"
+        options={workspace.design.tree.eras.map(era => era.name)}
+        current={tech.era}
+        on.enter={workspace.make(:move(tech.id, value, none))}
+      />
+    </label>
     <Prerequisites tech={tech}/>
     <Fates id={tech.id}/>
     <footer>
@@ -77,50 +84,6 @@ pub view Inspector(tech: Tech) {
       </button>
     </footer>
   </section>
-}
-
-// A closed list reports each era that the keys pass, and a move brings cards along for good. So an
-// era that's reached by a key waits to be entered, as typing does. One that's picked doesn't.
-view EraList(tech: Tech) {
-  var reached: Size? = none
-
-  // This runs just long enough to tell the change that a key makes from a pick in the open list.
-  action hear_key() {
-    restart if running
-
-    await sleep(1ms)
-  }
-
-  fn enter() {
-    if @reached.take() is some(era) and era != tech.era {
-      workspace.make(:move(tech.id, era, none))
-    }
-  }
-
-  <label>
-    "Era"
-    <select
-      id="tech-era"
-      value={@reached else tech.era}
-      data-entered={tech.era}
-      on.mount={element.on_keypress(_ => hear_key())}
-      on.keydown={
-        if event.key != "Enter" { return hear_key() }
-        if @reached is not none { event.prevent_default() }
-        enter()
-      }
-      on.keyup.enter={enter()}
-      on.change={
-        @reached = value
-        if not hear_key.running { enter() }
-      }
-      on.blur={enter()}
-    >
-      for index, era in workspace.design.tree.eras key index {
-        <option value="{index}">{era.name}</option>
-      }
-    </select>
-  </label>
 }
 
 fn option_for(tech: Tech) -> Option { Option { value: "{tech.id}", label: tech.name } }
