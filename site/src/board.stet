@@ -2,7 +2,6 @@
 import icons { Icon }
 import extra/sortable
 import ./card { Card }
-import ./entries
 import ./era_header { EraHeader }
 import ./outcome
 import ./rules/tree { Id, Tech }
@@ -41,13 +40,6 @@ pub view Board() {
       }
     </div>
   </section>
-}
-
-// A drag has no click for an entry to wait for.
-task enter_before_dragging {
-  run while outcome.cards.holding is not none
-
-  entries.leave()
 }
 
 fn add_tech(era: Size) {

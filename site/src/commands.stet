@@ -19,24 +19,13 @@ pub const all: List<Command<Action>> = [
 
 pub fn run(action: Action) {
   match action {
-    :undo => undo()
-    :redo => redo()
+    :undo if entries.has_typing() => entries.discard_typing()
+    :undo => entries.unless_typing(workspace.undo)
+    :redo => entries.unless_typing(workspace.redo)
     :play => playback.toggle()
     :close_card => close_card()
     :help => help.open()
   }
-}
-
-fn undo() {
-  if entries.is_unfinished() { return entries.take_back() }
-  entries.refresh()
-  workspace.undo()
-}
-
-fn redo() {
-  if entries.is_unfinished() { return }
-  entries.refresh()
-  workspace.redo()
 }
 
 // Shortcuts aren't heard in a dialog, and leave Undo and Redo to the browser in a field. But the
@@ -65,6 +54,6 @@ action close_card() {
   skip if running
 
   if selection.tech is none { return }
-  await entries.finish()
+  await entries.enter_typing()
   selection.close()
 }

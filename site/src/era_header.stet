@@ -97,7 +97,7 @@ action move(index: Size, direction: Direction, is_tap: Bool) {
 
   // Some browsers leave the focus in a field when a button is pressed. What's typed there has to be
   // entered while its era is still in this column.
-  await entries.finish()
+  await entries.enter_typing()
   to = neighbor(index, direction) else return
   if not workspace.make(:move_era(index, to)) { return }
 

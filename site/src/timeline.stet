@@ -1,6 +1,5 @@
 // The campaign from left to right, with a lane for each player and the controls to play it.
 import icons { Icon }
-import ./entries
 import ./lane { Lane, percent }
 import ./ledger { Ledger }
 import ./outcome
@@ -35,7 +34,6 @@ pub view Timeline() {
         min="0"
         max={@turns}
         value={playback.turn}
-        on.pointerdown={entries.leave()}
         on.input={playback.go_to(value)}
       />
     </div>
