@@ -41,7 +41,9 @@ pub view NumberField<T: Json + Shown + Plain>(id: HtmlName, current: T, on.enter
 type InRangeOf<T: Json + Plain> = Int where narrowed<T>(it) is not none
 
 // There's no `T.of` for a T that could be any type, but reading one from JSON tests its range too.
-fn narrowed<T: Json + Plain>(number: Int) -> T? { json.decode<T>("{number}") catch _ { none } }
+fn narrowed<T: Json + Plain>(number: Int) -> T? {
+  json.decode<T>("{number}") catch _ { none }
+}
 
 // `current` is a place in `options`. A pick from the open list is entered at once. But a closed
 // list reports each option that the keys pass, so one that's reached by a key counts as typing, and

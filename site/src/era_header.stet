@@ -4,7 +4,6 @@ import icons { Icon }
 import widgets/toasts
 import ./entries
 import ./entry_fields { NameField, NumberField }
-import ./outcome
 import ./presses
 import ./rules/report { EraReport }
 import ./rules/tree { Era }
@@ -15,9 +14,6 @@ table Direction | step: Int | label: Str     | icon: icons.Drawing {
   earlier       | -1        | "Move earlier" | icons.arrow_left
   later         | 1         | "Move later"   | icons.arrow_right
 }
-
-// A press that follows another in the same spot this soon is the second of a pair.
-const pair_time = 3s
 
 pub view EraHeader(index: Size, era: Era, report: EraReport) {
   <header id="heading-{index}" tabindex="-1">
@@ -30,17 +26,7 @@ pub view EraHeader(index: Size, era: Era, report: EraReport) {
         on.enter={workspace.make(:rename_era(index, value))}
       />
       for direction in Direction.all {
-        <button
-          id="move-{index}-{direction.name}"
-          class="ghost icon small"
-          aria-label="{direction.label}: {era.name}"
-          data-tip={direction.label}
-          data-allow-double-press={if goes_on(index, direction) { some("") } else { none }}
-          disabled={neighbor(index, direction) is none}
-          on.click={move(index, direction, event.touch)}
-        >
-          <Icon name={direction.icon}/>
-        </button>
+        <Arrow index={index} name={era.name} direction={direction}/>
       }
       if workspace.design.tree.eras.size > 1 {
         // The key keeps the focus from passing to the next era's Remove.
@@ -49,7 +35,7 @@ pub view EraHeader(index: Size, era: Era, report: EraReport) {
           class="ghost icon small remove"
           aria-label="Remove {era.name}"
           data-tip="Remove this era, and keep its cards"
-          on.click={remove(index)}
+          on.click={if presses.is_meant(:remove_era(index)) { remove(index) }}
         >
           <Icon name={icons.x}/>
         </button>
@@ -75,42 +61,56 @@ pub view EraHeader(index: Size, era: Era, report: EraReport) {
   </header>
 }
 
+view Arrow(index: Size, name: Str, direction: Direction) {
+  live place = neighbor(index, direction)
+
+  <button
+    id="move-{index}-{direction.name}"
+    class="ghost icon small"
+    aria-label="{direction.label}: {name}"
+    data-tip={direction.label}
+    data-allow-double-press={
+      if @place is some(to) { presses.allow_double_press(:move_era(index, to)) }
+    }
+    disabled={@place is none}
+    on.click={
+      if @place is some(to) and presses.is_meant(:move_era(index, to)) {
+        move(index, to, event.touch)
+      }
+    }
+  >
+    <Icon name={direction.icon}/>
+  </button>
+}
+
 fn neighbor(index: Size, direction: Direction) -> Size? {
   place = index + direction.step
   if 0 <= place < workspace.design.tree.eras.size { place } else { none }
 }
 
-// Whether this arrow takes the era that was just moved on in the same direction. Scrolling can
-// bring it back under the finger, and quick taps on it are meant.
-fn goes_on(index: Size, direction: Direction) -> Bool {
-  outcome.comparison?.era_move() is some((from, to)) and to == index and to - from == direction.step
-}
-
-fn is_second_press() -> Bool {
-  presses.time_since_shift() is some(time) and time < pair_time
-}
-
-action move(index: Size, direction: Direction, is_tap: Bool) {
+action move(from: Size, to: Size, is_tap: Bool) {
   skip if running
-
-  if is_second_press() and not goes_on(index, direction) { return }
 
   // Some browsers leave the focus in a field when a button is pressed. What's typed there has to be
   // entered while its era is still in this column.
   await entries.enter_typing()
-  to = neighbor(index, direction) else return
-  if not workspace.make(:move_era(index, to)) { return }
+  if not workspace.make(:move_era(from, to)) { return }
+  if is_tap { keep_under_finger(from, to) }
+  follow(to, if to < from { :earlier } else { :later })
+}
 
-  // The arrow stays under the finger, as far as the board can scroll.
-  if is_tap {
-    document.element(".scroller").scroll_by(left_of(to) - left_of(index), 0)
-  }
+// Scrolls the board by as much as the era has moved, or as far as it can.
+fn keep_under_finger(from: Size, to: Size) {
+  document.element(".scroller").scroll_by(left_of(to) - left_of(from), 0)
+}
 
+// Brings a moved era into view, with the focus on its arrow.
+fn follow(index: Size, direction: Direction) {
   // At either end of the board, just one of the era's arrows can take the focus.
   back = if direction == :earlier { Direction.later } else { Direction.earlier }
-  arrow = if neighbor(to, direction) is none { back } else { direction }
-  Window.focus("move-{to}-{arrow.name}")
-  Window.scroll_into_view("heading-{to}")
+  arrow = if neighbor(index, direction) is none { back } else { direction }
+  Window.focus("move-{index}-{arrow.name}")
+  Window.scroll_into_view("heading-{index}")
 }
 
 fn left_of(index: Size) -> F64 {
@@ -118,9 +118,6 @@ fn left_of(index: Size) -> F64 {
 }
 
 fn remove(index: Size) {
-  // Someone who's moving an era may study the board for any time before the next press.
-  is_moving = outcome.comparison?.era_move() is not none and presses.time_since_shift() is not none
-  if is_second_press() or is_moving { return }
   eras = copy workspace.design.tree.eras
   if not workspace.make(:remove_era(index)) { return }
   heir = eras[if index == 0 { 1 } else { index - 1 }]

@@ -1,12 +1,44 @@
-// A press can bring another control under the pointer, which a second press isn't meant for. Stet
-// drops that one for only half a second, and not where a column keeps its buttons for another era.
+// The rule about a second press. A press can bring another of the eras' buttons under the pointer,
+// which a second press in that spot isn't meant for. Stet drops that one for only half a second,
+// and not where a column keeps its buttons for another era.
 import browser
+import ./history
 import ./rules/design { Design }
+import ./rules/edits { Edit }
 import ./workspace
+
+// A press that follows another in the same spot this soon is the second of a pair.
+const pair_time = 3s
 
 // How far, in pixels, a pointer may stray and still be in the same spot.
 const mouse_reach = 6.0
 const finger_reach = 16.0
+
+// Whether the press that's under way may make this edit.
+pub fn is_meant(change: Edit) -> Bool {
+  since_shift = time_since_shift() else return true
+  if carries_on(change) { return true }
+
+  // Someone who's moving an era may study the board for any time before the next press.
+  if change is :remove_era(_) and history.last_edit?.change is some(:move_era(_, _)) {
+    return false
+  }
+
+  since_shift >= pair_time
+}
+
+// The `data-allow-double-press` of a button that makes this edit, so that Stet agrees.
+pub fn allow_double_press(change: Edit) -> Str? {
+  if carries_on(change) { "" } else { none }
+}
+
+// Whether this takes the era that was just moved on in the same direction. Scrolling can bring its
+// arrow back under the finger, and quick taps on that are meant.
+fn carries_on(change: Edit) -> Bool {
+  history.last_edit?.change is some(:move_era(start, reached))
+    and change is :move_era(from, to)
+    and (from, to - from) == (reached, reached - start)
+}
 
 // `shifted_at` is the time of the last press in this spot that changed what's there.
 data Press {
@@ -22,7 +54,7 @@ data Press {
 var latest: Press? = none
 
 // If an earlier press in the same spot changed what the current one is on, how long ago that was.
-pub fn time_since_shift() -> Duration? {
+fn time_since_shift() -> Duration? {
   press = try @latest
   press.time - try press.shifted_at
 }
@@ -35,7 +67,8 @@ task forget_on_leaving {
   document.on_keydown(_ => @latest = none, capture: true)
 }
 
-// A finger's tap sends this too, just before its click.
+// The page passes on each mousedown, which a finger's tap sends too, just before its click. A
+// listener on the document wouldn't do, since its events' times don't follow a test's clock.
 pub fn note(mouse_down: PointerEvent) {
   target = browser.event_of(mouse_down.handle)?.target?.as<Element>() else return
   var shifted_at = @latest?.shifted_at
