@@ -1,7 +1,6 @@
 // A board on which a designer sorts a strategy game's technologies into eras, and sees how
 // simulated players get through them.
 import widgets/dialog
-import widgets/shortcuts
 import widgets/toasts
 import widgets/tooltips
 import ./board { Board }
@@ -17,11 +16,9 @@ import ./timeline { Timeline }
 import ./toolbar { Toolbar }
 
 view Page() {
-  var keys = shortcuts.Listener()
-
   <main
     class="app"
-    on.keydown={if @keys.press(event, commands.all) is some(action) { commands.run(action) }}
+    on.keydown={commands.hear_page_key(event)}
     on.mousedown={presses.note(event)}
   >
     <Toolbar/>
