@@ -16,11 +16,7 @@ import ./timeline { Timeline }
 import ./toolbar { Toolbar }
 
 view Page() {
-  <main
-    class="app"
-    on.keydown={commands.hear_page_key(event)}
-    on.mousedown={presses.note(event)}
-  >
+  <main class="app" on.keydown={commands.hear_page_key(event)} on.mousedown={presses.note(event)}>
     <Toolbar/>
     <Board/>
     <Impact/>

@@ -1,4 +1,4 @@
-import test_tabs { css, open_tab, wait }
+import test_tabs { becomes_true, css, open_tab, wait }
 import ./helpers {
   card, column, enter, hold_over, largest_board, open_board, open_file, saved, start_from, turns_on,
 }
@@ -113,4 +113,24 @@ test "the longest names and largest numbers stay in their places" {
   expect not tab.overflows_horizontally(boxes)
   tab.press_in("Thrifty's ledger", "enter")
   expect not tab.overflows_horizontally(css("dialog"))
+}
+
+test "README.md's example runs as it's shown" {
+  set_time_limit(120s)
+  tab = open_board()
+  before = column(tab, "Classical")
+  expect column(tab, "Renaissance").has("Banking") and turns_on(tab, "Banking") == "70 53 50 –"
+  hold_over(tab, "Banking", "Philosophy")
+  tab.pointer_up()
+  expect tab.texts(css(".impact p")) == [
+    "Banking and Guilds moved to Classical: 20 discoveries sooner, 6 later, 3 gained and 4 lost.",
+  ]
+  expect tab.texts(css("[data-name=Banking] .arrival"))[1..3] == ["R – lost", "I 39 −11"]
+  tab.click("Weigh the cards")
+  expect becomes_true(30s, () => tab.texts(css(".weighed")) == ["25 of 25 weighed"])
+  expect tab.texts(css("[data-name=Banking] .mark")) == ["Pays +1,460"]
+  poor = tab.texts(css("[data-kind=never_worth] .subject"))
+  expect poor.size == 7 and poor[0] == "War Elephants"
+  tab.click("Undo")
+  expect column(tab, "Classical") == before
 }
