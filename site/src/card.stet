@@ -8,7 +8,6 @@ import ./selection
 import ./verdicts
 import ./weighing
 import ./words
-import ./workspace
 
 pub view Card(tech: Tech) {
   // Nothing is known to be unchosen until the campaign is over.

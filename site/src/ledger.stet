@@ -9,7 +9,6 @@ import ./rules/game { Game }
 import ./rules/pace
 import ./rules/players { Player }
 import ./rules/prose
-import ./words
 
 data Line { turn: Int, income: Int, discovery: Text, spent: Int, left: Int }
 Line is fields.Fields
